@@ -1,0 +1,48 @@
+// The skin is a grid of square cells, which lists keep a row at a time. Lengths are in cells, and y
+// points down.
+import shading { Vec2, saturate, smoothstep, vec2 }
+
+pub const width = 192
+pub const height = 256
+pub const cell_count = width * height
+
+// The fingertip points up, and its end is round about this point.
+pub const pad_center = vec2(96, 104)
+pub const finger_radius: F32 = 86
+
+// The crease of the last joint crosses the finger here.
+pub const joint_y: F32 = 228
+
+pub fn index_of(x: Int, y: Int) -> Int { y * width + x }
+
+pub fn place_of(cell: Int) -> Vec2 { vec2(F32(cell % width), F32(cell / width)) }
+
+// How far a point is from the finger's bone, where 1 is the finger's outline. The finger narrows a
+// little at its joint, and its end is a little pointed.
+pub fn outwardness(at: Vec2) -> F32 {
+  waist = 1.0 - smoothstep(0, 110, (at.y - joint_y).abs())
+  across = (at.x - pad_center.x) / (finger_radius - 7.0 * waist)
+  along = max(pad_center.y - at.y, 0.0) / (finger_radius + 8.0)
+  vec2(across, along).length()
+}
+
+// How much soft pad lies under each cell, out of 255. Skin with no pad under it can't be squeezed.
+pub const padding: List<u8> = List.filled_by(cell_count, cell => padding_at(place_of(cell)))
+
+fn padding_at(at: Vec2) -> u8 {
+  inside = saturate((1.0 - outwardness(at)) * 5.0)
+  above_joint = 1.0 - smoothstep(joint_y - 34.0, joint_y + 6.0, at.y)
+  u8((255.0 * inside * (2.0 - inside) * above_joint).to_int_clamped(0, 255))
+}
+
+expect padding[index_of(96, 104)] == 255
+
+test "no pad touches the grid's edge, so every padded cell has neighbors" {
+  for x in 0..width {
+    expect padding[index_of(x, 0)] == 0 and padding[index_of(x, height - 1)] == 0
+  }
+
+  for y in 0..height {
+    expect padding[index_of(0, y)] == 0 and padding[index_of(width - 1, y)] == 0
+  }
+}
