@@ -1,0 +1,66 @@
+// The stiff skin, and the rule for where it may wrinkle.
+import ./buckling
+import ./compression { Compression, buckling_limit }
+import ./grid { cell_count }
+
+pub const tallest = 1000
+
+// Skin that isn't buckling loses at least this much height in each step.
+pub const least_fade = 20
+
+// Ridges are above zero and furrows are below it. Heights are whole numbers, so that skin can
+// become exactly smooth, and a print can be exactly the same.
+pub type Height = i16 where -tallest <= it <= tallest
+
+pub const thinnest = 1
+pub const thickest = 7
+pub type Thickness = Int where thinnest <= it <= thickest
+
+// The distance from one ridge to the next, in cells. As in a real sheet on a soft pad, it rises in
+// step with the thickness.
+pub fn spacing(thickness: Thickness) -> Int { 7 + 2 * thickness }
+
+claim every thin: Thickness {
+  every thick: Thickness {
+    if thin < thick { spacing(thin) < spacing(thick) }
+  }
+}
+
+pub type Skin { pub readonly heights: List<Height> }
+  claim @heights.size == cell_count
+
+pub fn Skin.new() -> Skin {
+  claim result.is_smooth()
+
+  Skin { heights: List.filled(cell_count, 0) }
+}
+
+pub fn Skin.is_smooth(self) -> Bool { @heights.all(height => height == 0) }
+
+// Lets the skin answer its load for one step. `seed` picks the tiny flaws where wrinkles start.
+pub fn Skin.step(edit self, load: [Compression], thickness: Thickness, seed: u16) {
+  require load.size == cell_count
+
+  // Wrinkles grow only where compression passes the limit. Everywhere else they fade.
+  claim every cell in 0..cell_count {
+    load[cell].greatest() > buckling_limit or has_faded(old @heights[cell], @heights[cell])
+  }
+
+  relief = @heights.map(height => F32(height) / tallest)
+  proposed = buckling.next_relief(relief, load, F32(spacing(thickness)), seed)
+  for cell in 0..cell_count {
+    @heights[cell] = if load[cell].buckles() {
+      i16((proposed[cell] * tallest).round().to_int_clamped(-tallest, tallest))
+    } else {
+      faded(@heights[cell])
+    }
+  }
+}
+
+pub spec fn has_faded(before: Int, after: Int) -> Bool {
+  after.abs() <= max(before.abs() - least_fade, 0)
+}
+
+fn faded(height: Height) -> Height {
+  if height > 0 { max(height - least_fade, 0) } else { min(height + least_fade, 0) }
+}
