@@ -1,0 +1,82 @@
+// One touch on the skin, and how it moves the skin round it.
+import shading { Vec2, saturate, smoothstep, vec2 }
+
+pub type Tool = push | pinch | twist | squeeze
+
+// A grip tightens while it's held. Once it's let go, it loses one of these in each step.
+pub const full_strength = 40
+pub type Strength = Int where 0 <= it <= full_strength
+
+// A push that goes further than this slips along the skin.
+const longest_pull: F32 = 20
+
+// Nothing further than this from a grip's center is moved.
+pub const reach: F32 = 110
+
+pub data Grip {
+  tool: Tool,
+  center: Vec2,
+  // From the center to the pointer.
+  pull: Vec2 = vec2(0, 0),
+  // Which way the pointer has been circling, from -1 to 1, where 1 is clockwise.
+  turn: F32 = 1,
+  strength: Strength = 0,
+  // The pointer that's holding it, until that lets go.
+  holder: Int?,
+}
+
+pub fn Grip.drag_to(edit self, pointer: Vec2) {
+  pull = pointer - @center
+  match @tool {
+    :push => {
+      @pull = limited(pull, longest_pull)
+      @center = pointer - @pull
+    }
+    :pinch => @pull = pull
+    :twist => {
+      @turn = (@turn + @pull.cross(pull) / 300.0).clamp(-1.0, 1.0)
+      @pull = pull
+    }
+    :squeeze => @center = pointer
+  }
+}
+
+// The line that a pinch closes along. It's level until the pointer has clearly moved.
+pub fn Grip.axis(self) -> Vec2 {
+  if @pull.length() < 6.0 { vec2(1, 0) } else { @pull.normalize_or_zero() }
+}
+
+// The strength from 0 to 1, eased at both ends.
+pub fn Grip.tightness(self) -> F32 { smoothstep(0, full_strength, F32(@strength)) }
+
+// How far the skin at a point is moved when the grip is at its tightest.
+pub inline fn Grip.movement_at(self, at: Vec2) -> Vec2 {
+  offset = at - @center
+  distance = offset.length()
+  match @tool {
+    :push => @pull * hill(distance / 96.0) - offset * (0.14 * hill(distance / 44.0))
+    :pinch => @axis() * (-0.3 * offset.dot(@axis()) * plateau(distance / 84.0))
+    :twist => twisted(offset, distance / 92.0, @turn)
+    :squeeze => offset * (-0.17 * plateau(distance / reach))
+  }
+}
+
+// A twist shears the skin, which squeezes it on a slant. It also gathers the middle and bulges the
+// rim, and that winds the ridges tighter toward the outside.
+inline fn twisted(offset: Vec2, outward: F32, turn: F32) -> Vec2 {
+  left = saturate(1.0 - outward)
+  bulge = 0.7 * outward - 0.14
+  (offset.perpendicular() * (0.9 * turn) + offset * bulge) * (left * left)
+}
+
+// These two go smoothly from 1 in the middle to 0 at a distance of 1.
+inline fn hill(distance: F32) -> F32 {
+  left = saturate(1.0 - distance * distance)
+  left * left
+}
+
+inline fn plateau(distance: F32) -> F32 { hill(distance * distance * distance) }
+
+pub fn limited(vector: Vec2, length: F32) -> Vec2 {
+  if vector.length() <= length { vector } else { vector * (length / vector.length()) }
+}

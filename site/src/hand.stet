@@ -1,0 +1,88 @@
+// All the touches on the skin, including those that have been let go and are still springing back.
+import shading { Vec2, vec2 }
+import ./grid { cell_count, height, index_of, width }
+import ./grip { Grip, Tool, full_strength, reach }
+
+// Each grip takes time to work out, so this limits how far a flurry of taps can slow the page.
+const most_grips = 8
+
+const tightening = 4
+
+pub type Hand { pub readonly grips: List<Grip> }
+
+pub fn Hand.new() -> Hand { Hand { grips: [] } }
+
+pub fn Hand.is_holding(self) -> Bool { @grips.any(grip => grip.holder is not none) }
+
+// If there's no room, the oldest grip that's been let go makes way. If they're all held, the new
+// touch is ignored.
+pub fn Hand.press(edit self, pointer: Int, tool: Tool, at: Vec2) {
+  @release(pointer)
+  if @grips.size >= most_grips {
+    oldest = @grips.find_where(grip => grip.holder is none) else return
+    _ = @grips.remove(oldest)
+  }
+
+  @grips.push(Grip { tool, center: at, holder: pointer })
+}
+
+pub fn Hand.drag(edit self, pointer: Int, to: Vec2) {
+  for edit grip in @grips {
+    if grip.holder == pointer { grip.drag_to(to) }
+  }
+}
+
+pub fn Hand.release(edit self, pointer: Int) {
+  for edit grip in @grips {
+    if grip.holder == pointer { grip.holder = none }
+  }
+}
+
+pub fn Hand.release_all(edit self) {
+  claim not @is_holding()
+
+  for edit grip in @grips { grip.holder = none }
+}
+
+// Nothing is held, and the last grip will be gone after this many steps.
+pub spec fn Hand.is_off_within(self, steps: Int) -> Bool {
+  every grip in @grips { grip.holder is none and grip.strength < steps }
+}
+
+pub fn Hand.step(edit self) {
+  claim every steps: Int {
+    if old @is_off_within(steps) { @is_off_within(steps - 1) }
+  }
+
+  @grips = @grips.filter_map(stepped)
+}
+
+fn stepped(grip: Grip) -> Grip? {
+  if grip.holder is not none {
+    return Grip { ..grip, strength: min(grip.strength + tightening, full_strength) }
+  }
+
+  if grip.strength == 0 { none } else { Grip { ..grip, strength: grip.strength - 1 } }
+}
+
+// How far the grips have moved each cell of the skin.
+pub fn Hand.movement(self) -> List<Vec2> {
+  var moved = List.filled(cell_count, vec2(0, 0))
+  for grip in @grips {
+    tightness = grip.tightness()
+    (top, bottom) = span(grip.center.y, height)
+    (left, right) = span(grip.center.x, width)
+    for y in top..bottom {
+      for x in left..right {
+        moved[index_of(x, y)] += grip.movement_at(vec2(F32(x), F32(y))) * tightness
+      }
+    }
+  }
+
+  moved
+}
+
+// The rows or columns that are within reach of a grip.
+fn span(center: F32, size: Size) -> (Int, Int) {
+  ((center - reach).to_int_clamped(0, size), (center + reach + 1.0).to_int_clamped(0, size))
+}
