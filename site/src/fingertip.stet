@@ -1,0 +1,103 @@
+// A skin on a pad that shrinks as it soaks, with a hand on it.
+import shading { Vec2 }
+import ./compression { Compression }
+import ./grid { cell_count, padding, width }
+import ./grip { full_strength }
+import ./hand { Hand }
+import ./skin { Skin, Thickness, least_fade, tallest }
+
+pub const steps_per_second = 30
+
+pub const soaked = 1000
+pub type Wetness = Int where 0 <= it <= soaked
+
+// A soaked pad is this much smaller each way, as a share of its length.
+pub const full_shrinkage: F32 = 0.1
+
+const soaking_per_step = 7
+const drying_per_step = 10
+
+pub type Treatment = resting | soaking | drying
+
+pub data Fingertip {
+  skin: Skin = Skin(),
+  thickness: Thickness = 2,
+  wetness: Wetness = 0,
+  treatment: Treatment = :resting,
+  hand: Hand = Hand(),
+  seed: u16 = 0,
+}
+
+pub fn Fingertip.shrinkage(self) -> F32 { F32(@wetness) * (full_shrinkage / soaked) }
+
+// How much each cell of the skin is squeezed, by the pad and by the hand together.
+pub fn Fingertip.load(self) -> List<Compression> {
+  claim result.size == cell_count
+  claim if @wetness == 0 and @hand.grips.is_empty() { result.all(spot => not spot.buckles()) }
+
+  shrunk = Compression { even: @shrinkage() }
+  if @hand.grips.is_empty() {
+    return List.filled_by(cell_count, cell => on_pad(shrunk, cell))
+  }
+
+  moved = @hand.movement()
+  List.filled_by(cell_count, cell => on_pad(shrunk + compression_at(moved, cell), cell))
+}
+
+fn on_pad(compression: Compression, cell: Int) -> Compression {
+  compression * (F32(padding[cell]) / 255.0)
+}
+
+fn compression_at(moved: [Vec2], cell: Int) -> Compression {
+  if padding[cell] == 0 { return Compression {} }
+  across = (moved[cell + 1] - moved[cell - 1]) / 2.0
+  down = (moved[cell + width] - moved[cell - width]) / 2.0
+  Compression.of_movement(across, down)
+}
+
+// Soaking and drying stop by themselves when they're done.
+fn Fingertip.treat(edit self) {
+  match @treatment {
+    :resting => return
+    :soaking => @wetness = min(@wetness + soaking_per_step, soaked)
+    :drying => @wetness = max(@wetness - drying_per_step, 0)
+  }
+
+  if @wetness == 0 or @wetness == soaked { @treatment = :resting }
+}
+
+spec fn Fingertip.is_dry_and_untouched(self) -> Bool {
+  @wetness == 0 and @treatment != :soaking and not @hand.is_holding()
+}
+
+// It takes this long for the tallest wrinkle to fade.
+const fading_steps = tallest / least_fade
+
+// There's time for the last grip to spring back, and then for every wrinkle to fade.
+spec fn Fingertip.is_smooth_within(self, steps: Int) -> Bool {
+  @is_dry_and_untouched()
+    and @hand.is_off_within(steps - fading_steps)
+    and every height in @skin.heights { Int(height).abs() <= max(steps, 0) * least_fade }
+}
+
+fn Fingertip.step(edit self) {
+  claim every steps: Int {
+    if old @is_smooth_within(steps) { @is_smooth_within(steps - 1) }
+  }
+
+  @treat()
+  @hand.step()
+  @skin.step(@load(), @thickness, @seed)
+}
+
+pub fn Fingertip.advance(edit self, steps: Size) {
+  // A dry, untouched fingertip is smooth after a little over three seconds, and stays so.
+  claim if old @is_dry_and_untouched() and steps >= 91 { @skin.is_smooth() }
+
+  spec was_left_alone = @is_dry_and_untouched()
+  for done in 0..steps {
+    invariant if was_left_alone { @is_smooth_within(full_strength + 1 + fading_steps - done) }
+
+    @step()
+  }
+}

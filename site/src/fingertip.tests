@@ -1,0 +1,110 @@
+import math { tau }
+import shading { direction, vec2 }
+import ./grid { index_of, pad_center }
+import ./grip { Tool }
+import ./measures { grain_near, peak }
+
+fn soaked_fingertip() -> Fingertip {
+  var fingertip = Fingertip { wetness: soaked }
+  fingertip.advance(60)
+  fingertip
+}
+
+// Holds the middle of the pad for two seconds, after dragging along a path.
+fn Fingertip.hold(edit self, tool: Tool, path: [Vec2] = []) {
+  @hand.release_all()
+  @hand.press(1, tool, pad_center)
+  for offset in path { @hand.drag(1, pad_center + offset) }
+  @advance(60)
+}
+
+fn Fingertip.is_maze(self) -> Bool {
+  peak(@skin.heights) > 500 and grain_near(@skin.heights, pad_center, 36).agreement < 0.3
+}
+
+test "soaking wrinkles nothing until the pad has shrunk past the limit, and then makes a maze" {
+  var fingertip = Fingertip { treatment: :soaking }
+  fingertip.advance(57)
+  expect fingertip.wetness == 399 and fingertip.skin.is_smooth()
+  fingertip.advance(86)
+  expect fingertip.wetness == soaked and fingertip.treatment == :resting
+  expect fingertip.is_maze()
+}
+
+test "drying smooths it, and stops" {
+  var fingertip = Fingertip { ..soaked_fingertip(), treatment: :drying }
+  fingertip.advance(100)
+  expect fingertip.wetness == 0 and fingertip.treatment == :resting and fingertip.skin.is_smooth()
+}
+
+test "pushing makes ridges across the push, ahead of it and not behind" {
+  var fingertip = Fingertip {}
+  fingertip.hold(:push, [vec2(0, -20)])
+  expect grain_near(fingertip.skin.heights, vec2(96, 54), 14).runs_at(0)
+  expect fingertip.skin.heights[index_of(96, 150)] == 0
+}
+
+test "pinching lines a maze up across the pinch, and the ridges stay when it's let go" {
+  var fingertip = soaked_fingertip()
+  fingertip.hold(:pinch, [vec2(20, 20)])
+  expect grain_near(fingertip.skin.heights, pad_center, 20).runs_at(135)
+  fingertip.hand.release_all()
+  fingertip.advance(10 * steps_per_second)
+  expect grain_near(fingertip.skin.heights, pad_center, 20).runs_at(135)
+}
+
+test "two pushes toward each other are a pinch" {
+  var fingertip = Fingertip {}
+  for pointer, side in [F32(-1), 1] {
+    fingertip.hand.press(pointer, :push, pad_center + vec2(55.0 * side, 0))
+    fingertip.hand.drag(pointer, pad_center + vec2(35.0 * side, 0))
+  }
+
+  fingertip.advance(45)
+  expect grain_near(fingertip.skin.heights, pad_center, 20).runs_at(90)
+}
+
+// In a spiral, the ridges cross every spoke at the same slant, which is neither 0 nor 90 degrees.
+fn Fingertip.is_spiral(self, slant: F32) -> Bool {
+  [F32(0), 45, 90, 135, 180, 225, 270, 315].all(spoke => {
+    at = pad_center + direction(spoke * F32(tau) / 360.0) * 46.0
+    grain_near(@skin.heights, at, 9).runs_at(spoke + slant, within: 20)
+  })
+}
+
+test "twisting makes a spiral, which winds the other way for the other twist" {
+  var fingertip = soaked_fingertip()
+  fingertip.hold(:twist)
+  expect fingertip.is_spiral(-55)
+  fingertip.hold(:twist, [vec2(30, 0), vec2(0, -30)])
+  fingertip.advance(30)
+  expect fingertip.is_spiral(55)
+}
+
+test "pressure from all sides makes a maze" {
+  var fingertip = Fingertip {}
+  fingertip.hold(:squeeze)
+  expect fingertip.is_maze()
+}
+
+test "every tool wrinkles a dry fingertip, which is smooth again soon after" {
+  for tool in Tool.all {
+    var fingertip = Fingertip {}
+    fingertip.hold(tool)
+    expect peak(fingertip.skin.heights) > 500
+    fingertip.hand.release_all()
+    fingertip.advance(91)
+    expect fingertip.skin.is_smooth()
+  }
+}
+
+test "a touch anywhere wrinkles only skin that has pad under it" (tool: Tool, path: [(i8, i8); 3]) {
+  var fingertip = Fingertip { wetness: soaked }
+  fingertip.hand.press(1, tool, pad_center + vec2(F32(path[0].0), F32(path[0].1)) * 2.0)
+  for (right, down) in path {
+    fingertip.hand.drag(1, pad_center + vec2(F32(right), F32(down)) * 2.0)
+    fingertip.advance(1)
+  }
+
+  expect every cell in 0..cell_count { padding[cell] > 0 or fingertip.skin.heights[cell] == 0 }
+}
