@@ -8,6 +8,7 @@ import math { tau }
 import shading { Vec2, mix, random, vec2 }
 import ./blur { blurred }
 import ./compression { Compression, buckling_limit }
+import ./crowding { Facing }
 import ./grid { cell_count, width }
 
 // The size of the flaws that get flat skin started, where the tallest ridge is 1.
@@ -22,13 +23,15 @@ pub fn next_relief(relief: [F32], load: [Compression], spacing: F32, seed: u16) 
   // This spread makes waves of that spacing the ones that curve most after the blur.
   radian = spacing / F32(tau)
   soft = blurred(relief, width, F32(2).sqrt() * radian)
+  facing = Facing.of(soft)
 
   var next = List.filled(cell_count, F32(0))
   for cell in width + 1..cell_count - width - 1 {
     excess = load[cell].greatest() / buckling_limit - 1.0
     if excess <= 0.0 { continue }
     flaw = (random(Int(seed) * cell_count + cell) * 2.0 - 1.0) * flaw_size
-    goal = depth(excess) * wave(shape_at(soft, cell, radian), load[cell].uneven, flaw)
+    goal =
+      depth(excess) * wave(shape_at(soft, cell, radian), facing.left_over(cell, load[cell]), flaw)
     next[cell] = mix(relief[cell], goal, pace(excess))
   }
 

@@ -87,6 +87,15 @@ test "pressure from all sides makes a maze" {
   expect fingertip.is_maze()
 }
 
+test "pressure from all sides crumples even straight ridges into a maze" {
+  var fingertip = soaked_fingertip()
+  fingertip.hold(:pinch)
+  expect grain_near(fingertip.skin.heights, pad_center, 24).runs_at(90)
+  fingertip.hold(:squeeze)
+  fingertip.advance(60)
+  expect fingertip.is_maze() and grain_near(fingertip.skin.heights, pad_center, 24).agreement < 0.3
+}
+
 test "every tool wrinkles a dry fingertip, which is smooth again soon after" {
   for tool in Tool.all {
     var fingertip = Fingertip {}
