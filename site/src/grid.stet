@@ -17,12 +17,12 @@ pub fn index_of(x: Int, y: Int) -> Int { y * width + x }
 
 pub fn place_of(cell: Int) -> Vec2 { vec2(F32(cell % width), F32(cell / width)) }
 
-// How far a point is from the finger's bone, where 1 is the finger's outline. The finger narrows a
-// little at its joint, and its end is a little pointed.
+// How far a point is from the finger's bone, where 1 is the finger's outline. The finger widens
+// toward its joint, and its end is a little pointed.
 pub fn outwardness(at: Vec2) -> F32 {
-  waist = 1.0 - smoothstep(0, 110, (at.y - joint_y).abs())
-  across = (at.x - pad_center.x) / (finger_radius - 7.0 * waist)
-  along = max(pad_center.y - at.y, 0.0) / (finger_radius + 8.0)
+  taper = smoothstep(joint_y, 0, at.y)
+  across = (at.x - pad_center.x) / (finger_radius + 1.0 - 6.0 * taper)
+  along = max(pad_center.y - at.y, 0.0) / (finger_radius + 2.0)
   vec2(across, along).length()
 }
 

@@ -8,7 +8,7 @@ const most_grips = 8
 
 const tightening = 4
 
-pub type Hand { pub readonly grips: List<Grip> }
+pub data Hand { grips: List<Grip> }
 
 pub fn Hand.new() -> Hand { Hand { grips: [] } }
 

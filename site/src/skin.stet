@@ -26,8 +26,7 @@ claim every thin: Thickness {
   }
 }
 
-pub type Skin { pub readonly heights: List<Height> }
-  claim @heights.size == cell_count
+pub data Skin { heights: List<Height> } where heights.size == cell_count
 
 pub fn Skin.new() -> Skin {
   claim result.is_smooth()

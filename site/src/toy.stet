@@ -1,0 +1,28 @@
+// The fingertip that's on the page, and the clock that runs it.
+import ./engine
+import ./fingertip { Fingertip, steps_per_second }
+import ./lamp { Lamp }
+import ./portrait { Scene, Tone }
+
+const step_ms = 1000.0 / steps_per_second
+
+// A slow device runs the skin in slow motion, and doesn't fall further and further behind.
+const most_steps_per_frame = 3
+
+// It starts in the bath and nearly ready to buckle, so the first wrinkles come at once.
+pub var finger = Fingertip { wetness: 380, treatment: :soaking, seed: u16(Random.below(65536)) }
+pub var lamp = Lamp()
+pub var tone = Tone.honey
+
+pub fn scene() -> Scene { Scene { fingertip: @finger, lamp: @lamp, tone: @tone } }
+
+task run_skin {
+  var stepped_until = await Window.next_frame()
+  loop {
+    now = await Window.next_frame()
+    stepped_until = max(stepped_until, now - (most_steps_per_frame + 0.5) * step_ms)
+    steps = ((now - stepped_until) / step_ms).to_int_clamped(0, most_steps_per_frame)
+    stepped_until += F64(steps) * step_ms
+    if steps > 0 { @finger = engine.advanced(@finger, steps) }
+  }
+}
