@@ -18,12 +18,12 @@ pub fn index_of(x: Int, y: Int) -> Int { y * width + x }
 pub fn place_of(cell: Int) -> Vec2 { vec2(F32(cell % width), F32(cell / width)) }
 
 // How far a point is from the finger's bone, where 1 is the finger's outline. The finger widens
-// toward its joint, and its end is a little pointed.
+// toward its joint, and its end is a little blunter than a circle.
 pub fn outwardness(at: Vec2) -> F32 {
   taper = smoothstep(joint_y, 0, at.y)
   across = (at.x - pad_center.x) / (finger_radius + 1.0 - 6.0 * taper)
   along = max(pad_center.y - at.y, 0.0) / (finger_radius + 2.0)
-  vec2(across, along).length()
+  (across.abs().pow(2.25) + along.pow(2.25)).pow(1.0 / 2.25)
 }
 
 // How much soft pad lies under each cell, out of 255. Skin with no pad under it can't be squeezed.

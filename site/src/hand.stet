@@ -6,6 +6,8 @@ import ./grip { Grip, Tool, full_strength, reach }
 // Each grip takes time to work out, so this limits how far a flurry of taps can slow the page.
 const most_grips = 8
 
+// A grip starts part of the way tightened, so that even a quick tap shows.
+const first_strength = 12
 const tightening = 4
 
 pub data Hand { grips: List<Grip> }
@@ -23,7 +25,7 @@ pub fn Hand.press(edit self, pointer: Int, tool: Tool, at: Vec2) {
     _ = @grips.remove(oldest)
   }
 
-  @grips.push(Grip { tool, center: at, holder: pointer })
+  @grips.push(Grip { tool, center: at, strength: first_strength, holder: pointer })
 }
 
 pub fn Hand.drag(edit self, pointer: Int, to: Vec2) {

@@ -24,11 +24,13 @@ pub table Tone | label: Str | color: Rgb {
 
 pub data Scene { fingertip: Fingertip, lamp: Lamp, tone: Tone }
 
-const lamp_color = rgb(0.46, 0.58, 0.56)
-const shadow_color = rgb(0.6, 0.53, 0.58)
+const lamp_color = rgb(0.44, 0.59, 0.58)
+const shadow_color = rgb(0.67, 0.57, 0.58)
 
 // Light that goes into skin comes back out red.
 const glow_color = rgb(0.12, 0.03, 0)
+
+const furrow_shade = rgb(0.34, 0.5, 0.48)
 
 // What's the same for every pixel of one picture.
 data Lighting { toward: Vec3, halfway: Vec3, pale: Rgb, pink: Rgb, gloss: F32 }
@@ -68,7 +70,7 @@ fn lighting_of(scene: Scene) -> Lighting {
     toward,
     halfway: (toward + vec3(0, 0, 1)).normalize_or_zero(),
     pale,
-    pink: pale.times(rgb(1, 0.86, 0.88)),
+    pink: pale.times(rgb(1.03, 0.9, 0.92)),
     gloss: mix(0.04, 0.3, wet),
   }
 }
@@ -105,14 +107,19 @@ inline fn shade(spot: Spot, lighting: Lighting) -> Rgb {
   facing = normal.dot(lighting.toward)
   direct = positive(facing) * spot.lit
   light = shadow_color + glow_color * facing + lamp_color * (direct * (1.45 - 0.55 * direct))
-  exposure = 1.0 - spot.swing * positive(1.0 - openness * 1.4) * 0.42
+  exposure = -furrow_shade * (spot.swing * positive(1.0 - openness * 1.4) + groove(spot)) + 1.0
   glint = positive(normal.dot(lighting.halfway) * 22.0 - 21.0)
   shine = glint * glint * glint * lighting.gloss * spot.lit
-  lighting.pale.mix(lighting.pink, spot.tissue.flush).times(light) * exposure + shine
+  lighting.pale.mix(lighting.pink, spot.tissue.flush).times(light).times(exposure) + shine
 }
 
 // The fingerprint's lines are a fine ripple, which is made of parabolas since a sine is slow.
 inline fn fingerprint_slope(spot: Spot) -> Vec2 {
   phase = fract(spot.tissue.line) * 2.0 - 1.0
-  spot.line_slope * (phase * (1.0 - phase.abs()) * (0.5 + 1.1 * spot.tissue.speckle))
+  spot.line_slope * (-phase * (1.0 - phase.abs()) * (0.5 + 1.1 * spot.tissue.speckle))
+}
+
+inline fn groove(spot: Spot) -> F32 {
+  phase = fract(spot.tissue.line) * 2.0 - 1.0
+  0.16 * phase * phase * (1.2 - spot.tissue.speckle)
 }

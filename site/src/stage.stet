@@ -1,39 +1,66 @@
-// The giant fingertip.
-import browser
-import worker
-import ./engine
-import ./portrait { Scene, pixels_across, pixels_down }
+// The giant fingertip, and the layer over it that hears pointers and keys.
+import shading { Vec2, vec2 }
+import ./canvas { FingerCanvas }
+import ./grid { height, pad_center, width }
+import ./marks { GripMark }
 import ./toy
 
-pub view Stage() {
-  <div class="stage">
-    <canvas
-      class="finger"
-      width={pixels_across}
-      height={pixels_down}
-      role="img"
-      aria-label="A giant fingertip"
-      on.mount={await keep_painted(element)}
-    ></canvas>
-  </div>
+// The stage is this many cells wider than the finger's grid on each side.
+const margin = 20
+const stage_width = width + 2 * margin
+
+// The keyboard holds the skin as if it were one more pointer.
+const keyboard = -1
+const key_stride: F32 = 6
+
+fn place_of(event: PointerEvent) -> Vec2 {
+  vec2(F32(event.x), F32(event.y)) * F32(stage_width / event.width) - vec2(margin, 0)
 }
 
-// Painting is the slowest job, so a worker does it, and only when something has changed.
-fn keep_painted(canvas: HTMLCanvasElement) {
-  pen = canvas.get_context("2d") else return
-  var studio = await worker.keep(() => engine.new_painter()) else panic("the painter didn't load")
-  image = ImageData(pixels_across, pixels_down)
-  var painted: Scene? = none
-  loop {
-    scene = toy.scene()
-    if painted == scene {
-      _ = await Window.next_frame()
-      continue
+table arrow(key: Str) -> Vec2? {
+  "ArrowLeft"  => vec2(-1, 0)
+  "ArrowRight" => vec2(1, 0)
+  "ArrowUp"    => vec2(0, -1)
+  "ArrowDown"  => vec2(0, 1)
+  else         => none
+}
+
+pub view Stage() {
+  var cursor = pad_center
+  live held = toy.finger.hand.grips.filter(grip => grip.holder is not none)
+
+  fn hear_key(event: KeyEvent) {
+    if arrow(event.key) is some(way) {
+      @cursor = (@cursor + way * key_stride).max(vec2(0, 0)).min(vec2(width, height))
+      toy.drag(keyboard, @cursor)
+    } else if event.key == " " {
+      if not event.repeat { toy.press(keyboard, @cursor) }
+    } else {
+      return
     }
 
-    pixels = await studio.run(painter => engine.paint(painter, scene))
-    image.data.update((edit bytes) => bytes.copy_from(pixels))
-    pen.put_image_data(image, 0, 0)
-    painted = scene
+    event.prevent_default()
   }
+
+  <div class="stage">
+    <FingerCanvas/>
+    <svg
+      class="touch"
+      viewBox="{-margin} 0 {stage_width} {height}"
+      role="application"
+      aria-label="The skin. Arrow keys move, and holding Space grips."
+      tabindex="0"
+      on.pointerdown={if event.button == 0 { toy.press(event.id, place_of(event)) }}
+      on.pointermove={toy.drag(event.id, place_of(event))}
+      on.pointerup={toy.release(event.id)}
+      on.pointercancel={toy.release(event.id)}
+      on.contextmenu={event.prevent_default()}
+      on.keydown={hear_key(event)}
+      on.keyup={if event.key == " " { toy.release(keyboard) }}
+      on.blur={toy.release(keyboard)}
+    >
+      <circle class="cursor" cx={F64(@cursor.x)} cy={F64(@cursor.y)} r="5"/>
+      for i, grip in @held key i { <GripMark grip={grip}/> }
+    </svg>
+  </div>
 }

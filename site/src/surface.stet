@@ -66,7 +66,8 @@ fn between(at: Vec2) -> (Int, Vec2) {
 fn surveyed(tissues: [Tissue], ridges: [F32], radian: F32, light: Vec3) -> List<Spot> {
   ray = ray_toward(light, radian)
   List.filled_by(cell_count, cell => {
-    middle = cell.clamp(width, cell_count - width - 1)
+    // The top and bottom rows take their slopes from the next row in.
+    middle = index_of(cell % width, (cell / width).clamp(1, height - 2))
     (left, right, above, below) = (middle - 1, middle + 1, middle - width, middle + width)
     (across, down) = (tissues[right] - tissues[left], tissues[below] - tissues[above])
     rise = vec2(ridges[right] - ridges[left], ridges[below] - ridges[above]) * (radian / 2.0)

@@ -1,6 +1,8 @@
 // The fingertip that's on the page, and the clock that runs it.
+import shading { Vec2 }
 import ./engine
 import ./fingertip { Fingertip, steps_per_second }
+import ./grip { Tool }
 import ./lamp { Lamp }
 import ./portrait { Scene, Tone }
 
@@ -11,6 +13,7 @@ const most_steps_per_frame = 3
 
 // It starts in the bath and nearly ready to buckle, so the first wrinkles come at once.
 pub var finger = Fingertip { wetness: 380, treatment: :soaking, seed: u16(Random.below(65536)) }
+pub var tool = Tool.push
 pub var lamp = Lamp()
 pub var tone = Tone.honey
 
@@ -24,5 +27,19 @@ task run_skin {
     steps = ((now - stepped_until) / step_ms).to_int_clamped(0, most_steps_per_frame)
     stepped_until += F64(steps) * step_ms
     if steps > 0 { @finger = engine.advanced(@finger, steps) }
+  }
+}
+
+pub fn pick_tool(tool: Tool) { @tool = tool }
+
+pub fn press(pointer: Int, at: Vec2) { @finger.hand.press(pointer, @tool, at) }
+pub fn drag(pointer: Int, to: Vec2) { @finger.hand.drag(pointer, to) }
+pub fn release(pointer: Int) { @finger.hand.release(pointer) }
+
+// A button or a key that's let go in another window is never reported.
+task let_go_on_leaving {
+  loop {
+    await Window.wait_for(["blur"])
+    @finger.hand.release_all()
   }
 }

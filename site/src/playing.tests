@@ -1,0 +1,47 @@
+// Steps and questions that the page's tests share. Places are in cells.
+import test_tabs { BrowserTab, css, open_tab, wait }
+
+// At ten frames a second the skin still takes all of its steps, and there's less to paint.
+pub fn open_toy() -> BrowserTab {
+  tab = open_tab("/")
+  tab.set_frame_rate(10)
+  tab
+}
+
+pub fn point(tab: BrowserTab, x: F64, y: F64) { tab.point_at(css(".touch"), x, y) }
+
+pub fn hold(tab: BrowserTab, tool: Str, x: F64 = 96.0, y: F64 = 104.0) {
+  tab.click(tool)
+  point(tab, x, y)
+  tab.pointer_down()
+}
+
+pub type Line = level | upright
+
+// How green the finger's picture is along a line of 48 cells, whose middle is at x and y.
+pub fn shades(tab: BrowserTab, line: Line, x: F64 = 96.0, y: F64 = 104.0) -> List<Int> {
+  scale = tab.bounding_box(css(".finger")).width / 192.0
+  List.filled_by(24, i => {
+    along = F64(2 * i - 24)
+    (right, down) = if line == :level { (along, 0.0) } else { (0.0, along) }
+    tab.color_at(css(".finger"), (x + right) * scale, (y + down) * scale).g
+  })
+}
+
+// How many dark furrows a line crosses.
+pub fn furrows(shades: [Int]) -> Int {
+  var count = 0, is_in_furrow = false, extreme = shades[0]
+  for shade in shades {
+    if (if is_in_furrow { shade - extreme } else { extreme - shade }) > 45 {
+      is_in_furrow = not is_in_furrow
+      count += Int(is_in_furrow)
+      extreme = shade
+    }
+
+    extreme = if is_in_furrow { min(extreme, shade) } else { max(extreme, shade) }
+  }
+
+  count
+}
+
+pub fn grips(tab: BrowserTab) -> Int { tab.count(css(".mark")) }

@@ -1,0 +1,66 @@
+import test_tabs { css, wait }
+import ./playing { furrows, grips, hold, open_toy, point, shades }
+
+with test_tabs
+
+test "a pinch makes upright ridges, and dragging turns them" {
+  tab = open_toy()
+  hold(tab, "Pinch")
+  wait(2s)
+  expect furrows(shades(tab, :level)) >= 4 and furrows(shades(tab, :upright)) <= 1
+  point(tab, 96.0, 140.0)
+  wait(2s)
+  expect furrows(shades(tab, :upright)) >= 4 and furrows(shades(tab, :level)) <= 1
+}
+
+test "a push piles ridges up in front of the pointer" {
+  tab = open_toy()
+  hold(tab, "Push", y: 150.0)
+  point(tab, 96.0, 125.0)
+  wait(2s)
+  expect furrows(shades(tab, :upright, y: 90.0)) >= 4 and furrows(shades(tab, :level, y: 85.0)) <= 2
+}
+
+test "a grip lands under the pointer, and ends even if it's let go off the stage" {
+  tab = open_toy()
+  tab.resize(1272, 800)
+  hold(tab, "Twist", x: 38.0, y: 128.0)
+  place =
+    (tab.attribute(css(".mark"), "transform") else "").replace("translate(", "").replace(")", "")
+  expect place.split(' ').list().map(number => (number.to_float() else 0.0).round())
+    == [38.0, 128.0]
+  point(tab, -80.0, 128.0)
+  expect grips(tab) == 1
+  tab.pointer_up()
+  expect grips(tab) == 0
+}
+
+test "two fingers pinch by pushing, and an interruption lets go of both" {
+  tab = open_toy()
+  tab.finger_down(css(".touch"), 40.0, 104.0, finger: 1)
+  tab.finger_down(css(".touch"), 152.0, 104.0, finger: 2)
+  tab.finger_move(css(".touch"), 60.0, 104.0, finger: 1)
+  tab.finger_move(css(".touch"), 132.0, 104.0, finger: 2)
+  wait(2s)
+  expect grips(tab) == 2
+    and furrows(shades(tab, :level)) >= 4
+    and furrows(shades(tab, :upright)) <= 1
+  tab.cancel_touch()
+  expect grips(tab) == 0
+}
+
+test "Space grips where the arrow keys have moved to, until it's let go or the focus leaves" {
+  tab = open_toy()
+  tab.click("Squeeze")
+  tab.press_in(css(".touch"), "left")
+  tab.key_down("space")
+  tab.key_repeat("space")
+  tab.press("down")
+  expect tab.attribute(css(".mark"), "transform") == "translate(90 110)"
+  tab.key_up("space")
+  expect grips(tab) == 0
+  tab.key_down("space")
+  expect grips(tab) == 1
+  tab.focus("Push")
+  expect grips(tab) == 0
+}
