@@ -113,3 +113,108 @@
   stroke-linecap: round;
   stroke-linejoin: round;
 }
+
+/* Soaking and drying */
+
+.side > .bath { grid-template-columns: 1fr 1fr; column-gap: 0.5rem }
+
+.big {
+  display: flex;
+  align-items: center;
+  justify-content: center;
+  gap: 0.45rem;
+  min-height: 3rem;
+  border-radius: var(--radius);
+  background: #ffffff14;
+  font-weight: 700;
+  transition: background 0.15s;
+}
+
+.big svg { width: 1.4rem; height: 1.4rem }
+.big:hover { background: #ffffff28 }
+.big[aria-pressed="true"] { background: var(--foam); color: var(--deep) }
+.big[aria-disabled="true"] { background: #ffffff14; opacity: 0.45; cursor: default }
+
+.wetness {
+  display: grid;
+  grid-column: 1 / -1;
+  grid-template-columns: 1fr 7em;
+  align-items: center;
+  color: var(--faint);
+  font-size: 0.9rem;
+  font-variant-numeric: tabular-nums;
+  text-align: end;
+}
+
+.bar { height: 0.6rem; border-radius: 1rem; background: #ffffff1c }
+.bar > div { height: 100%; border-radius: inherit; background: #58d3e6 }
+
+/* Scenery */
+
+.weather { position: relative; grid-area: 1 / 1 / 2 / -1; overflow: clip; pointer-events: none }
+.wind, .water { position: absolute; inset: 0 }
+.wind { opacity: 0; background: linear-gradient(90deg, #ffb35c20, transparent); transition: opacity 0.6s }
+.drying .wind { opacity: 1 }
+
+.wind i {
+  position: absolute;
+  width: 22%;
+  height: 4px;
+  border-radius: 4px;
+  background: linear-gradient(90deg, transparent, #ffe6bfb0);
+  animation: gust 1s linear infinite paused;
+}
+
+.drying .wind i { animation-play-state: running }
+
+.water {
+  height: 104%;
+  translate: 0 92%;
+  background: linear-gradient(#2fc0e0d0, #1fb4e424 8%, #1698d830);
+  transition: translate 1.4s ease-in-out;
+}
+
+.soaking .water { translate: 0 -3.8% }
+
+/* The foam is a row of overlapping bubbles that drifts sideways. */
+.water::after {
+  content: "";
+  position: absolute;
+  inset: -17px 0 auto -180px;
+  height: 34px;
+  background:
+    radial-gradient(circle, #f4fdfd 15px, transparent 16px) 0 0 / 60px 34px,
+    radial-gradient(circle, #d8f4f7 11px, transparent 12px) 24px 3px / 45px 34px,
+    radial-gradient(circle, #b9e9f0 12px, transparent 13px) 9px 2px / 20px 34px;
+  animation: drift 18s linear infinite;
+}
+
+.water i {
+  position: absolute;
+  top: 100%;
+  aspect-ratio: 1;
+  border: 1.5px solid #ffffff90;
+  border-radius: 50%;
+  background: radial-gradient(circle at 32% 30%, #ffffffc0 8%, #ffffff14 24%);
+  animation: rise 4s ease-in infinite paused;
+}
+
+.soaking .water i { animation-play-state: running }
+
+.duck {
+  position: absolute;
+  bottom: calc(100% - 10px);
+  left: max(1%, 50% - 42dvh);
+  z-index: 1;
+  width: clamp(2.8rem, 9dvh, 5rem);
+  animation: bob 2.6s ease-in-out infinite alternate;
+}
+
+@keyframes gust { from { translate: -100% } to { translate: 460% } }
+@keyframes drift { to { translate: 180px } }
+@keyframes rise { to { translate: 20px -95dvh; opacity: 0.2 } }
+@keyframes bob { from { rotate: -6deg } to { rotate: 5deg; translate: 0 4px } }
+
+@media (prefers-reduced-motion: reduce) {
+  .weather *, .water::after { animation: none; transition: none }
+}

@@ -1,18 +1,23 @@
 import site
+import ./bath { Bath }
+import ./scenery { Weather }
 import ./stage { Stage }
 import ./toolbox { Toolbox }
+import ./toy
 
 const config = site.Config { wasm: ["site/src/engine"] }
 
 view Page() {
-  <main class="bathroom dark">
+  <main class="bathroom dark {toy.finger.treatment.name}">
     <Stage/>
+    <Weather/>
     <div class="side left">
       <header>
         <h1>"Bath Wrinkles"</h1>
         <p>"A giant soggy fingertip. Give it a squash."</p>
       </header>
       <Toolbox/>
+      <Bath/>
     </div>
   </main>
 }

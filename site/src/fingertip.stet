@@ -55,6 +55,22 @@ fn compression_at(moved: [Vec2], cell: Int) -> Compression {
   Compression.of_movement(across, down)
 }
 
+pub fn Fingertip.is_done_with(self, treatment: Treatment) -> Bool {
+  (treatment == :soaking and @wetness == soaked) or (treatment == :drying and @wetness == 0)
+}
+
+// Starts a treatment, or stops it if it's the one that's under way.
+pub fn Fingertip.toggle(edit self, treatment: Treatment) {
+  @treatment = if @treatment == treatment or @is_done_with(treatment) {
+    :resting
+  } else {
+    treatment
+  }
+
+  // New flaws give each bath its own maze.
+  if @treatment == :soaking { @seed = @seed +% 1 }
+}
+
 // Soaking and drying stop by themselves when they're done.
 fn Fingertip.treat(edit self) {
   match @treatment {
@@ -63,7 +79,7 @@ fn Fingertip.treat(edit self) {
     :drying => @wetness = max(@wetness - drying_per_step, 0)
   }
 
-  if @wetness == 0 or @wetness == soaked { @treatment = :resting }
+  if @is_done_with(@treatment) { @treatment = :resting }
 }
 
 spec fn Fingertip.is_dry_and_untouched(self) -> Bool {

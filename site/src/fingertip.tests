@@ -117,3 +117,10 @@ test "a touch anywhere wrinkles only skin that has pad under it" (tool: Tool, pa
 
   expect every cell in 0..cell_count { padding[cell] > 0 or fingertip.skin.heights[cell] == 0 }
 }
+
+test "there's nothing to start when it's already soaked, or already dry" {
+  var wet = Fingertip { wetness: soaked }, dry = Fingertip {}
+  wet.toggle(:soaking)
+  dry.toggle(:drying)
+  expect wet.treatment == :resting and dry.treatment == :resting
+}

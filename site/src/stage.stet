@@ -3,6 +3,7 @@ import shading { Vec2, vec2 }
 import ./canvas { FingerCanvas }
 import ./grid { height, pad_center, width }
 import ./marks { GripMark }
+import ./scenery { Nail }
 import ./toy
 
 // The stage is this many cells wider than the finger's grid on each side.
@@ -43,6 +44,7 @@ pub view Stage() {
   }
 
   <div class="stage">
+    <svg viewBox="{-margin} 0 {stage_width} {height}" aria-hidden="true"><Nail/></svg>
     <FingerCanvas/>
     <svg
       class="touch"

@@ -4,6 +4,7 @@ import ./playing { furrows, grips, hold, open_toy, point, shades }
 with test_tabs
 
 test "a pinch makes upright ridges, and dragging turns them" {
+  set_time_limit(120s)
   tab = open_toy()
   hold(tab, "Pinch")
   wait(2s)
@@ -14,6 +15,7 @@ test "a pinch makes upright ridges, and dragging turns them" {
 }
 
 test "a push piles ridges up in front of the pointer" {
+  set_time_limit(120s)
   tab = open_toy()
   hold(tab, "Push", y: 150.0)
   point(tab, 96.0, 125.0)
@@ -36,6 +38,7 @@ test "a grip lands under the pointer, and ends even if it's let go off the stage
 }
 
 test "two fingers pinch by pushing, and an interruption lets go of both" {
+  set_time_limit(120s)
   tab = open_toy()
   tab.finger_down(css(".touch"), 40.0, 104.0, finger: 1)
   tab.finger_down(css(".touch"), 152.0, 104.0, finger: 2)

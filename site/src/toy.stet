@@ -1,7 +1,7 @@
 // The fingertip that's on the page, and the clock that runs it.
 import shading { Vec2 }
 import ./engine
-import ./fingertip { Fingertip, steps_per_second }
+import ./fingertip { Fingertip, Treatment, steps_per_second }
 import ./grip { Tool }
 import ./lamp { Lamp }
 import ./portrait { Scene, Tone }
@@ -31,6 +31,7 @@ task run_skin {
 }
 
 pub fn pick_tool(tool: Tool) { @tool = tool }
+pub fn toggle(treatment: Treatment) { @finger.toggle(treatment) }
 
 pub fn press(pointer: Int, at: Vec2) { @finger.hand.press(pointer, @tool, at) }
 pub fn drag(pointer: Int, to: Vec2) { @finger.hand.drag(pointer, to) }
