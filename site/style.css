@@ -84,6 +84,11 @@
 }
 
 .touch:not(:focus-visible) .cursor { display: none }
+.lamp { cursor: move; outline: none; filter: drop-shadow(0 0 1.5px #7a4a00) }
+.lamp .reach { fill: transparent }
+.lamp:is(:hover, :focus-visible) .reach { stroke: white; stroke-width: 0.8 }
+.lamp .bulb { fill: #fff6d6 }
+.lamp path { stroke: #ffe9a0; stroke-width: 1.4; stroke-linecap: round }
 
 /* Tools */
 

@@ -1,5 +1,16 @@
 // Decoration round the fingertip. The style sheet moves it, by the page's class for the treatment.
 import shading { random }
+import ./toy
+
+// The lamp's light on the wall, which is measured in cells.
+pub view LampGlow() {
+  <radialGradient id="glow">
+    <stop offset="0" stop-color="#ffe9b0" stop-opacity="0.6"/>
+    <stop offset="0.25" stop-color="#ffe9b0" stop-opacity="0.2"/>
+    <stop offset="1" stop-color="#ffe9b0" stop-opacity="0"/>
+  </radialGradient>
+  <circle fill="url(#glow)" cx={F64(toy.lamp.point().x)} cy={F64(toy.lamp.point().y)} r="110"/>
+}
 
 // The edge of the nail, which peeks over the fingertip. It's measured in cells.
 pub view Nail() {

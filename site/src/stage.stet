@@ -3,7 +3,7 @@ import shading { Vec2, vec2 }
 import ./canvas { FingerCanvas }
 import ./grid { height, pad_center, width }
 import ./marks { GripMark }
-import ./scenery { Nail }
+import ./scenery { LampGlow, Nail }
 import ./toy
 
 // The stage is this many cells wider than the finger's grid on each side.
@@ -28,7 +28,22 @@ table arrow(key: Str) -> Vec2? {
 
 pub view Stage() {
   var cursor = pad_center
+  var lamp_holder: Int? = none
   live held = toy.finger.hand.grips.filter(grip => grip.holder is not none)
+
+  fn press(event: PointerEvent) {
+    if event.button == 0 and @lamp_holder != event.id { toy.press(event.id, place_of(event)) }
+  }
+
+  fn drag(event: PointerEvent) {
+    if @lamp_holder == event.id { toy.move_lamp(place_of(event)) }
+    toy.drag(event.id, place_of(event))
+  }
+
+  fn release(event: PointerEvent) {
+    if @lamp_holder == event.id { @lamp_holder = none }
+    toy.release(event.id)
+  }
 
   fn hear_key(event: KeyEvent) {
     if arrow(event.key) is some(way) {
@@ -44,7 +59,7 @@ pub view Stage() {
   }
 
   <div class="stage">
-    <svg viewBox="{-margin} 0 {stage_width} {height}" aria-hidden="true"><Nail/></svg>
+    <svg viewBox="{-margin} 0 {stage_width} {height}" aria-hidden="true"><LampGlow/><Nail/></svg>
     <FingerCanvas/>
     <svg
       class="touch"
@@ -52,17 +67,42 @@ pub view Stage() {
       role="application"
       aria-label="The skin. Arrow keys move, and holding Space grips."
       tabindex="0"
-      on.pointerdown={if event.button == 0 { toy.press(event.id, place_of(event)) }}
-      on.pointermove={toy.drag(event.id, place_of(event))}
-      on.pointerup={toy.release(event.id)}
-      on.pointercancel={toy.release(event.id)}
+      on.pointerdown={press(event)}
+      on.pointermove={drag(event)}
+      on.pointerup={release(event)}
+      on.pointercancel={release(event)}
       on.contextmenu={event.prevent_default()}
-      on.keydown={hear_key(event)}
+      on.keydown={if event.target_is_self { hear_key(event) }}
       on.keyup={if event.key == " " { toy.release(keyboard) }}
       on.blur={toy.release(keyboard)}
     >
       <circle class="cursor" cx={F64(@cursor.x)} cy={F64(@cursor.y)} r="5"/>
       for i, grip in @held key i { <GripMark grip={grip}/> }
+      <LampHandle on.grab={@lamp_holder = value}/>
     </svg>
   </div>
+}
+
+// The stage hears the lamp's drags as they bubble up, since it knows how large a cell is.
+view LampHandle(on.grab: Int) {
+  fn hear_key(event: KeyEvent) {
+    way = arrow(event.key) else return
+    event.prevent_default()
+    toy.move_lamp(toy.lamp.point() + way * (2.0 * key_stride))
+  }
+
+  <g
+    class="lamp"
+    transform="translate({toy.lamp.point().x} {toy.lamp.point().y})"
+    role="application"
+    aria-label="The lamp. Arrow keys move it."
+    tabindex="0"
+    on.pointerdown={if event.button == 0 { on.grab(event.id) }}
+    on.pointermove={}
+    on.keydown={hear_key(event)}
+  >
+    <circle class="reach" r="13"/>
+    <circle class="bulb" r="5.5"/>
+    for ray in 0..8 { <path transform="rotate({45 * ray})" d="M 7.8 0 H 10"/> }
+  </g>
 }

@@ -1,7 +1,14 @@
-import test_tabs { css, wait }
+import test_tabs { BrowserTab, css, wait }
 import ./playing { furrows, grips, hold, open_toy, point, shades }
 
 with test_tabs
+
+// The nearest cell to where a shape is drawn. Its transform is "translate(X Y)".
+fn position(tab: BrowserTab, shape: Str) -> List<F64> {
+  transform = tab.attribute(css(shape), "transform") else panic("it has no transform")
+  numbers = transform.replace("translate(", "").replace(")", "")
+  numbers.split(' ').list().filter_map(number => number.to_float()?.round())
+}
 
 test "a pinch makes upright ridges, and dragging turns them" {
   set_time_limit(120s)
@@ -27,10 +34,7 @@ test "a grip lands under the pointer, and ends even if it's let go off the stage
   tab = open_toy()
   tab.resize(1272, 800)
   hold(tab, "Twist", x: 38.0, y: 128.0)
-  place =
-    (tab.attribute(css(".mark"), "transform") else "").replace("translate(", "").replace(")", "")
-  expect place.split(' ').list().map(number => (number.to_float() else 0.0).round())
-    == [38.0, 128.0]
+  expect position(tab, ".mark") == [38.0, 128.0]
   point(tab, -80.0, 128.0)
   expect grips(tab) == 1
   tab.pointer_up()
@@ -59,11 +63,38 @@ test "Space grips where the arrow keys have moved to, until it's let go or the f
   tab.key_down("space")
   tab.key_repeat("space")
   tab.press("down")
-  expect tab.attribute(css(".mark"), "transform") == "translate(90 110)"
+  expect position(tab, ".mark") == [90.0, 110.0]
   tab.key_up("space")
   expect grips(tab) == 0
   tab.key_down("space")
   expect grips(tab) == 1
   tab.focus("Push")
   expect grips(tab) == 0
+}
+
+// How much brighter the finger's left side is than its right.
+fn sidelight(tab: BrowserTab) -> Int {
+  wait(200ms)
+  tab.color_at(css(".finger"), 60.0, 560.0).g - tab.color_at(css(".finger"), 495.0, 560.0).g
+}
+
+test "dragging the lamp moves the light, and doesn't touch the skin" {
+  tab = open_toy()
+  expect sidelight(tab) > 50
+  tab.hover(css(".lamp"))
+  tab.pointer_down()
+  point(tab, 260.0, 120.0)
+  expect grips(tab) == 0
+  tab.pointer_up()
+  expect sidelight(tab) < -50
+
+  hold(tab, "Push")
+  point(tab, 60.0, 104.0)
+  expect grips(tab) == 1 and position(tab, ".lamp") == [202.0, 120.0]
+}
+
+test "the arrow keys move the lamp when it has the focus, and leave the cursor alone" {
+  tab = open_toy()
+  for _ in 0..15 { tab.press_in(css(".lamp"), "right") }
+  expect sidelight(tab) < -50 and tab.attribute(css(".cursor"), "cx") == "96"
 }

@@ -31,6 +31,7 @@ task run_skin {
 }
 
 pub fn pick_tool(tool: Tool) { @tool = tool }
+pub fn move_lamp(to: Vec2) { @lamp = Lamp.at(to) }
 pub fn toggle(treatment: Treatment) { @finger.toggle(treatment) }
 
 pub fn press(pointer: Int, at: Vec2) { @finger.hand.press(pointer, @tool, at) }
