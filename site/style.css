@@ -39,6 +39,7 @@
 }
 
 .side.left { grid-area: left }
+.side.right { grid-area: right }
 
 .side > section {
   display: grid;
@@ -52,7 +53,8 @@
 .side p { margin: 0 }
 .side header { padding: 0.2rem 0.4rem }
 .side h1 { margin: 0; font-size: 2.1rem; font-weight: 800 }
-.side header p, .hint { color: var(--faint); font-size: 0.9rem; line-height: 1.35 }
+.side h2 { margin: 0; font-size: 1rem }
+.side header p, .hint, .note { color: var(--faint); font-size: 0.9rem; line-height: 1.35 }
 .hint { min-height: 2.7em }
 
 /* The stage is 232 cells wide and 256 high, and the finger's canvas covers the middle 192. */
@@ -153,6 +155,37 @@
 
 .bar { height: 0.6rem; border-radius: 1rem; background: #ffffff1c }
 .bar > div { height: 100%; border-radius: inherit; background: #58d3e6 }
+
+/* Skin tones */
+
+.side > .tones { grid-template-columns: 1fr repeat(4, auto); align-items: center; gap: 0.5rem }
+.tone { width: 2rem; height: 2rem; border-radius: 50% }
+.tone[aria-pressed="true"] { box-shadow: 0 0 0 2px var(--deep), 0 0 0 4px var(--foam) }
+
+/* Under the skin */
+
+.slice { width: 100%; border-radius: 10px; background: #ffffff0d }
+.slice .pad { fill: #d96a72 }
+.slice .skin { fill: none; stroke-linejoin: round }
+.slice text { fill: var(--foam); font-size: 6px; font-weight: 700; text-anchor: middle }
+.slice .on-pad { fill: #3d0d14 }
+
+.gauge { position: relative; margin-bottom: 1.15rem }
+.gauge.buckling > div { background: var(--duck) }
+
+.gauge > span {
+  position: absolute;
+  top: -0.25rem;
+  padding: 1rem 0 0 0.35rem;
+  border-left: 2px solid var(--foam);
+  color: var(--faint);
+  font-size: 0.78rem;
+  line-height: 1;
+  white-space: nowrap;
+}
+
+.thickness { grid-template-columns: auto 1fr; align-items: center; gap: 0.75rem; font-weight: 700 }
+.thickness input { min-width: 0; accent-color: #58d3e6 }
 
 /* Scenery */
 

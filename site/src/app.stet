@@ -1,8 +1,10 @@
 import site
 import ./bath { Bath }
+import ./inside { Inside }
 import ./scenery { Weather }
 import ./stage { Stage }
 import ./toolbox { Toolbox }
+import ./tones { Tones }
 import ./toy
 
 const config = site.Config { wasm: ["site/src/engine"] }
@@ -18,6 +20,10 @@ view Page() {
       </header>
       <Toolbox/>
       <Bath/>
+      <Tones/>
+    </div>
+    <div class="side right">
+      <Inside/>
     </div>
   </main>
 }

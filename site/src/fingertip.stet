@@ -26,6 +26,8 @@ pub data Fingertip {
   treatment: Treatment = :resting,
   hand: Hand = Hand(),
   seed: u16 = 0,
+  // The greatest compression anywhere in the latest step.
+  hardest_squeeze: F32 = 0,
 }
 
 pub fn Fingertip.shrinkage(self) -> F32 { F32(@wetness) * (full_shrinkage / soaked) }
@@ -103,7 +105,18 @@ fn Fingertip.step(edit self) {
 
   @treat()
   @hand.step()
-  @skin.step(@load(), @thickness, @seed)
+  load = @load()
+  @skin.step(load, @thickness, @seed)
+  @hardest_squeeze = hardest_of(load)
+}
+
+fn hardest_of(load: [Compression]) -> F32 {
+  var hardest: F32 = 0
+  for spot in load {
+    if spot.greatest() > hardest { hardest = spot.greatest() }
+  }
+
+  hardest
 }
 
 pub fn Fingertip.advance(edit self, steps: Size) {

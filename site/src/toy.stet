@@ -5,6 +5,7 @@ import ./fingertip { Fingertip, Treatment, steps_per_second }
 import ./grip { Tool }
 import ./lamp { Lamp }
 import ./portrait { Scene, Tone }
+import ./skin { Thickness }
 
 const step_ms = 1000.0 / steps_per_second
 
@@ -31,6 +32,8 @@ task run_skin {
 }
 
 pub fn pick_tool(tool: Tool) { @tool = tool }
+pub fn pick_tone(tone: Tone) { @tone = tone }
+pub fn set_thickness(thickness: Thickness) { @finger.thickness = thickness }
 pub fn move_lamp(to: Vec2) { @lamp = Lamp.at(to) }
 pub fn toggle(treatment: Treatment) { @finger.toggle(treatment) }
 

@@ -1,0 +1,64 @@
+import test_tabs { BrowserTab, css, wait }
+import ./playing { furrows, hold, open_toy, shades }
+
+with test_tabs
+
+// How far down the drawing the skin is, at each cell of the slice.
+fn levels(tab: BrowserTab) -> List<F64> {
+  points = tab.attribute(css(".slice .skin"), "points") else panic("the slice has no points")
+  points.split(' ').list().filter_map(point => point.cut(',').1?.to_float())
+}
+
+fn crests(levels: [F64]) -> Int {
+  List
+    .filled_by(levels.size - 1, x => levels[x] >= 22.0 and levels[x + 1] < 22.0)
+    .count(is_rising => is_rising)
+}
+
+test "the figures follow the pad as it soaks and dries, and the hand as it squeezes" {
+  set_time_limit(120s)
+  tab = open_toy()
+  wait(3500ms)
+  expect tab.texts(css(".on-pad")) == ["soft pad, shrunk by 10.0%"]
+  expect tab.texts(css(".reading")) == ["Squeezed by 10.0%, so it buckles."]
+  (gauge, filled) = (tab.bounding_box(css(".gauge")), tab.bounding_box(css(".gauge > div")))
+  limit = tab.bounding_box(css(".gauge > span", text: "buckles past 4.0%"))
+  expect (filled.width / gauge.width).is_near(0.5, 0.01)
+  expect ((limit.x - gauge.x) / gauge.width).is_near(0.2, 0.01)
+
+  tab.click("Dry")
+  wait(4s)
+  expect tab.texts(css(".on-pad")) == ["soft pad"]
+  expect tab.texts(css(".reading")) == ["Squeezed by 0.0%, so it lies flat."]
+  expect levels(tab) == List.filled(121, 22.0)
+
+  hold(tab, "Pinch")
+  wait(1s)
+  expect tab.texts(css(".reading")) == ["Squeezed by 30.0%, so it buckles."]
+}
+
+test "thicker skin has fewer ridges, in the slice and on the finger" {
+  set_time_limit(120s)
+  tab = open_toy()
+  tab.type("Thickness", "1")
+  hold(tab, "Pinch")
+  wait(2s)
+  (fine_slice, fine_finger) = (crests(levels(tab)[30..90]), furrows(shades(tab, :level)))
+  tab.pointer_up()
+  tab.type("Thickness", "7")
+  hold(tab, "Pinch")
+  wait(3s)
+
+  // Sixty cells hold six or seven ridges that are 9 apart, and about three that are 21 apart.
+  expect 6 <= fine_slice <= 7 and 2 <= crests(levels(tab)[30..90]) <= 4
+  expect furrows(shades(tab, :level)) < fine_finger - 1
+}
+
+test "choosing a color repaints the finger" {
+  tab = open_toy()
+  wait(200ms)
+  before = tab.color_at(css(".finger"), 260.0, 620.0)
+  tab.click("Cocoa")
+  wait(200ms)
+  expect tab.color_at(css(".finger"), 260.0, 620.0).r < before.r - 60
+}

@@ -1,0 +1,18 @@
+import ./portrait { Tone }
+import ./toy
+
+pub view Tones() {
+  <section class="tones" role="group" aria-label="Skin color">
+    <h2>"Color"</h2>
+    for tone in Tone.all {
+      color = tone.color * 255.0
+      <button
+        class="plain tone"
+        aria-label={tone.label}
+        aria-pressed={toy.tone == tone}
+        style.background="rgb({color.r} {color.g} {color.b})"
+        on.click={toy.pick_tone(tone)}
+      ></button>
+    }
+  </section>
+}
