@@ -1,6 +1,7 @@
 // The shape of the fingertip as it's seen: round, wrinkled and pulled about by the hand.
 import math { tau }
-import shading { Vec2, Vec3, mix, smoothstep, vec2 }
+import shading { Vec2, Vec3, smoothstep, vec2 }
+import ./between { Between }
 import ./fingertip { Fingertip }
 import ./grid { cell_count, height, index_of, place_of, width }
 import ./skin { spacing, tallest }
@@ -34,18 +35,9 @@ pub fn spots_of(fingertip: Fingertip, tissues: [Tissue], light: Vec3) -> List<Sp
 
   var moved_tissues = List<Tissue>(), moved_ridges = List<F32>()
   for cell, movement in fingertip.hand.movement() {
-    (corner, share) = between(place_of(cell) - seen_shift(movement, tissues[cell].outward))
-    upper = tissues[corner] + (tissues[corner + 1] - tissues[corner]) * share.x
-    lower =
-      tissues[corner + width] + (tissues[corner + width + 1] - tissues[corner + width]) * share.x
-    moved_tissues.push(upper + (lower - upper) * share.y)
-    moved_ridges.push(
-      mix(
-        mix(ridges[corner], ridges[corner + 1], share.x),
-        mix(ridges[corner + width], ridges[corner + width + 1], share.x),
-        share.y,
-      )
-    )
+    source = Between.cells_round(place_of(cell) - seen_shift(movement, tissues[cell].outward))
+    moved_tissues.push(source.tissue(tissues))
+    moved_ridges.push(source.number(ridges))
   }
 
   surveyed(moved_tissues, moved_ridges, radian, light)
@@ -55,12 +47,6 @@ pub fn spots_of(fingertip: Fingertip, tissues: [Tissue], light: Vec3) -> List<Sp
 fn seen_shift(movement: Vec2, outward: F32) -> Vec2 {
   give = 1.0 - 0.62 * smoothstep(0.2, 1.0, outward)
   movement * (give / (1.0 + movement.length_squared() / (farthest_shift * farthest_shift)).sqrt())
-}
-
-// The cell that's above and to the left of a point, and how far past it the point is.
-fn between(at: Vec2) -> (Int, Vec2) {
-  (x, y) = (at.x.to_int_clamped(0, width - 2), at.y.to_int_clamped(0, height - 2))
-  (index_of(x, y), at - vec2(F32(x), F32(y)))
 }
 
 fn surveyed(tissues: [Tissue], ridges: [F32], radian: F32, light: Vec3) -> List<Spot> {
