@@ -187,6 +187,41 @@
 .thickness { grid-template-columns: auto 1fr; align-items: center; gap: 0.75rem; font-weight: 700 }
 .thickness input { min-width: 0; accent-color: #58d3e6 }
 
+/* Prints */
+
+.side > .gallery { display: flex; flex-direction: column; min-height: 9rem }
+.big.press { flex: none; background: var(--duck); color: var(--deep) }
+.big.press:hover { background: #ffe07a }
+
+.wall {
+  display: grid;
+  grid-template-columns: repeat(auto-fill, minmax(4.4rem, 1fr));
+  gap: 0.6rem;
+  margin: -0.3rem;
+  padding: 0.4rem 0.3rem;
+  overflow-y: auto;
+  scrollbar-width: thin;
+  list-style: none;
+}
+
+.wall:not(:has(li)) { display: none }
+.wall li { margin: 0; rotate: -2deg }
+.wall li:nth-last-child(even) { rotate: 2deg }
+.pinned { position: relative; display: block; width: 100%; transition: scale 0.15s }
+.pinned:hover { scale: 1.06 }
+.pinned span { position: absolute; right: 0.25rem; bottom: 0; color: #5a5140; font-size: 0.75rem }
+.pinned canvas, .close-look canvas { display: block; width: 100%; border-radius: 5px; background: #fcf7eb }
+
+.close-look { background: var(--deep); width: clamp(19rem, (100dvh - 11rem) * 0.75, 34rem) }
+.close-look :is(header, footer) { display: flex; align-items: center; justify-content: space-between }
+.close-look h2 { margin: 0 }
+
+@media (prefers-reduced-motion: no-preference) {
+  .wall li { animation: pin 0.35s ease-out }
+}
+
+@keyframes pin { from { scale: 0.3; opacity: 0 } }
+
 /* Scenery */
 
 .weather { position: relative; grid-area: 1 / 1 / 2 / -1; overflow: clip; pointer-events: none }

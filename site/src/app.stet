@@ -1,5 +1,7 @@
 import site
+import widgets/toasts
 import ./bath { Bath }
+import ./gallery { Gallery }
 import ./inside { Inside }
 import ./scenery { Weather }
 import ./stage { Stage }
@@ -24,6 +26,8 @@ view Page() {
     </div>
     <div class="side right">
       <Inside/>
+      <Gallery/>
     </div>
+    <toasts.ToastList/>
   </main>
 }

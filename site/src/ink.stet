@@ -19,7 +19,7 @@ pub fn inked(print: Print, zoom: Size) -> List<u8> {
     for x in 0..width * zoom {
       at = vec2(F32(x), F32(y)) / F32(zoom)
       place = Between.cells_round(at)
-      cover = cover_at(at, place.tissue(tissues), place.number(ridges))
+      cover = cover_at(at, place.tissue(tissues), place.number(ridges), shows_lines: zoom > 1)
       pixels.put_le32(paper.mix(ink, cover).opaque().to_bytes())
     }
   }
@@ -27,16 +27,17 @@ pub fn inked(print: Print, zoom: Size) -> List<u8> {
   pixels
 }
 
-// How much ink a spot leaves, from 0 to 1.
-fn cover_at(at: Vec2, tissue: Tissue, ridge: F32) -> F32 {
+// How much ink a spot leaves, from 0 to 1. In a small picture the fine lines would only shimmer.
+fn cover_at(at: Vec2, tissue: Tissue, ridge: F32, shows_lines: Bool = true) -> F32 {
   raggedness = tissue.speckle - 0.5
   contact = smoothstep(-0.14, -0.04, ridge + 0.06 * raggedness)
-  line = smoothstep(0.95, 0.55, (fract(tissue.line) * 2.0 - 1.0).abs() + 0.5 * raggedness)
+  off_line = if shows_lines { (fract(tissue.line) * 2.0 - 1.0).abs() } else { 0.7 }
+  line = smoothstep(0.85, 0.45, off_line + 0.5 * raggedness)
 
   // The finger curves away from the paper at its sides, and toward its joint.
-  away = vec2(tissue.outward, max(at.y - 170.0, 0.0) / (joint_y - 160.0)).length()
+  away = vec2(tissue.outward, max(at.y - 160.0, 0.0) / (joint_y - 160.0)).length()
   pressure = smoothstep(1.0, 0.9, away + 0.08 * raggedness)
 
   // A high ridge is pressed so hard that the ink fills in its fine lines.
-  contact * pressure * mix(line * 0.75, 0.96, 0.25 + 0.65 * smoothstep(0, 0.5, ridge))
+  contact * pressure * mix(line * 0.75, 0.96, 0.15 + 0.75 * smoothstep(0, 0.5, ridge))
 }

@@ -6,7 +6,7 @@ import ./skin { Height, Skin }
 pub data Print { number: Int, heights: List<Height> } where heights.size == cell_count
 pub Print is Json
 
-// A print's number is one more than any that's already on the wall.
+// A print's number is one more than any that's been taken.
 pub fn Print.of(skin: Skin, numbers_taken: [Int]) -> Print {
   claim result.heights == skin.heights
   claim not numbers_taken.has(result.number)

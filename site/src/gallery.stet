@@ -1,0 +1,99 @@
+// The wall of prints, and a close look at one of them.
+import browser
+import icons { Icon }
+import worker
+import widgets/dialog
+import ./engine
+import ./grid { height, width }
+import ./print { Print }
+import ./prints
+
+pub view Gallery() {
+  var open_key: Text? = none
+
+  // A print's close look ends when it's thrown away, here or in another tab.
+  task close_when_gone {
+    run while @open_key is some(key) and not prints.keys.has(key)
+
+    @open_key = none
+  }
+
+  <section class="gallery" aria-label="Your prints">
+    <button class="plain big press" disabled={prints.is_loading} on.click={prints.press()}>
+      <Icon name={icons.stamp}/>
+      "Press a print"
+    </button>
+    if prints.keys.is_empty() {
+      <p class="note">
+        "Made a pattern that you like? Press a print of it before you dry it smooth."
+      </p>
+    }
+    <ul class="wall" tabindex="-1">
+      for key in prints.keys {
+        print = prints.find(key) else continue
+        <li>
+          <button class="plain pinned" aria-label="Print {print.number}" on.click={@open_key = key}>
+            <Inked print={print} zoom={1}/>
+            <span>{print.number}</span>
+          </button>
+        </li>
+      }
+    </ul>
+  </section>
+  if @open_key is some(key) and prints.find(key) is some(print) {
+    <CloseLook print={print} on.close={@open_key = none} on.throw_away={prints.throw_away(key)}/>
+  }
+}
+
+view CloseLook(print: Print, on.close, on.throw_away) {
+  var picture: HTMLCanvasElement? = none
+
+  fn download() {
+    canvas = @picture else return
+    png = await canvas.blob("image/png") else panic("the browser couldn't make the picture")
+    Files.download(File([png], "wrinkle-print-{print.number}.png"))
+  }
+
+  <dialog.Dialog
+    class="close-look"
+    aria-label="Print {print.number}, close up"
+    on.close={on.close()}
+  >
+    <header>
+      <h2>"Print {print.number}"</h2>
+      <button class="ghost icon" aria-label="Close" on.click={on.close()}>
+        <Icon name={icons.x}/>
+      </button>
+    </header>
+    <Inked print={print} zoom={4} on.ready={@picture = value}/>
+    <footer>
+      <button on.click={on.throw_away()}><Icon name={icons.trash}/>"Throw away"</button>
+      <button class="primary" disabled={@picture is none} on.click={await download()}>
+        <Icon name={icons.download}/>
+        "Download"
+      </button>
+    </footer>
+  </dialog.Dialog>
+}
+
+// A print never changes, so it's painted once.
+view Inked(print: Print, zoom: Size, on.ready: HTMLCanvasElement) {
+  fn paint(canvas: HTMLCanvasElement) {
+    pen = canvas.get_context("2d") else return
+    pixels = await pixels_of(print, zoom)
+    pen.put_image_data(ImageData(Uint8ClampedArray(pixels), width * zoom, height * zoom), 0, 0)
+    await on.ready(canvas)
+  }
+
+  <canvas
+    width={width * zoom}
+    height={height * zoom}
+    role="img"
+    aria-label="The ridges in ink"
+    on.mount={await paint(element)}
+  ></canvas>
+}
+
+fn pixels_of(print: Print, zoom: Size) -> List<u8> {
+  await worker.run(() => engine.inked(print, zoom)) else panic("the worker didn't load")
+}

@@ -1,0 +1,103 @@
+import test_tabs { BrowserTab, css, role, wait }
+import ./playing { hold, open_toy }
+
+with test_tabs
+
+fn numbers(tab: BrowserTab) -> List<Text> { tab.texts(css(".pinned")) }
+
+// Whether each cell of a row is inked, in the picture that's open.
+fn inked_along(tab: BrowserTab, y: Int, columns: [Int]) -> List<Bool> {
+  scale = tab.bounding_box(css("dialog canvas")).width / 192.0
+  columns.map(x => tab.color_at(css("dialog canvas"), F64(x) * scale, F64(y) * scale).g < 150)
+}
+
+fn open_print(tab: BrowserTab, name: Str) {
+  tab.click(name)
+  wait(100ms)
+}
+
+test "a print has the ridges that were showing, even after drying and a reload" {
+  set_time_limit(120s)
+  tab = open_toy()
+  hold(tab, "Pinch")
+  wait(2s)
+  tab.pointer_up()
+  slice = tab.attribute(css(".slice .skin"), "points") else panic("the slice has no points")
+  tab.click("Press a print")
+  tab.click("Dry")
+  wait(1s)
+  tab.reload()
+  open_print(tab, "Print 1")
+
+  // The slice starts at column 36, and flat skin is drawn at a level of 22.
+  levels = slice.split(' ').list().filter_map(point => point.cut(',').1?.to_float())
+  columns = List.filled_by(100, i => 46 + i)
+  ridges = columns.filter(x => levels[x - 36] < 19.0)
+  furrows = columns.filter(x => levels[x - 36] > 25.0)
+  expect ridges.size > 15 and not inked_along(tab, 104, ridges).has(false)
+  expect furrows.size > 15 and not inked_along(tab, 104, furrows).has(true)
+}
+
+test "prints are numbered, newest first, and one that's thrown away can be brought back" {
+  tab = open_toy()
+  expect tab.has_text(css(".gallery"), "Made a pattern")
+  for _ in 0..3 { tab.click("Press a print") }
+  expect numbers(tab) == ["3", "2", "1"] and not tab.has_text(css(".gallery"), "Made a pattern")
+  open_print(tab, "Print 3")
+  tab.click("Throw away")
+  expect numbers(tab) == ["2", "1"] and not tab.is_visible(role(:dialog))
+  tab.click("Press a print")
+  tab.click("Undo")
+  expect numbers(tab) == ["4", "3", "2", "1"]
+  open_print(tab, "Print 2")
+  tab.click("Throw away")
+  wait(100ms)
+  tab.reload()
+  expect numbers(tab) == ["4", "3", "1"]
+}
+
+test "a full wall refuses a new print, and loses none" {
+  set_time_limit(120s)
+  tab = open_toy()
+  for _ in 0..25 { tab.click("Press a print") }
+  expect numbers(tab) == List.filled_by(24, i => "{24 - i}")
+  expect tab.is_visible("The wall is full. Throw a print away to make room.")
+}
+
+test "a print downloads as a picture" {
+  tab = open_toy()
+  tab.click("Press a print")
+  open_print(tab, "Print 1")
+  tab.click("Download")
+  wait(100ms)
+  [file] = tab.downloads() else panic("there should be one download")
+  expect file.name == "wrinkle-print-1.png" and file.body[1..4] == "PNG".bytes
+  expect (file.body.be32(16), file.body.be32(20)) == (some(768), some(1024))
+  tab.click("Close")
+  expect not tab.is_visible(role(:dialog))
+}
+
+test "two tabs share a wall, and a print that one throws away closes in the other" {
+  set_time_limit(120s)
+  (first, second) = (open_toy(), open_toy())
+  first.click("Press a print")
+  second.click("Press a print")
+  wait(200ms)
+  expect numbers(first).size == 2 and numbers(first) == numbers(second)
+  open_print(first, "Print 1")
+  open_print(second, "Print 1")
+  second.click("Throw away")
+  wait(200ms)
+  expect numbers(first) == ["2"] and not first.is_visible(role(:dialog))
+  second.click("Undo")
+  wait(200ms)
+  expect numbers(first) == ["2", "1"] and not first.is_visible(role(:dialog))
+}
+
+test "a damaged print is left off the wall, and the rest still work" {
+  tab = open_toy()
+  tab.store_file("prints/damaged", `{"number":1,"heights":[1,2,3]}`.bytes)
+  tab.reload()
+  tab.click("Press a print")
+  expect numbers(tab) == ["1"]
+}
