@@ -51,10 +51,10 @@
 }
 
 .side p { margin: 0 }
-.side header { padding: 0.2rem 0.4rem }
+.side > header { padding: 0.2rem 0.4rem }
 .side h1 { margin: 0; font-size: 2.1rem; font-weight: 800 }
-.side h2 { margin: 0; font-size: 1rem }
-.side header p, .hint, .note { color: var(--faint); font-size: 0.9rem; line-height: 1.35 }
+.side > section > h2 { margin: 0; font-size: 1rem }
+.side > header p, .hint, .note { color: var(--faint); font-size: 0.9rem; line-height: 1.35 }
 .hint { min-height: 2.7em }
 
 /* The stage is 232 cells wide and 256 high, and the finger's canvas covers the middle 192. */
@@ -212,15 +212,24 @@
 .pinned span { position: absolute; right: 0.25rem; bottom: 0; color: #5a5140; font-size: 0.75rem }
 .pinned canvas, .close-look canvas { display: block; width: 100%; border-radius: 5px; background: #fcf7eb }
 
-.close-look { background: var(--deep); width: clamp(19rem, (100dvh - 11rem) * 0.75, 34rem) }
-.close-look :is(header, footer) { display: flex; align-items: center; justify-content: space-between }
-.close-look h2 { margin: 0 }
+.close-look { width: clamp(19rem, (100dvh - 11rem) * 0.75, 34rem) }
 
 @media (prefers-reduced-motion: no-preference) {
   .wall li { animation: pin 0.35s ease-out }
 }
 
 @keyframes pin { from { scale: 0.3; opacity: 0 } }
+
+/* Dialogs */
+
+dialog { background: var(--deep) }
+dialog :is(header, footer) { display: flex; align-items: center; justify-content: space-between }
+dialog h2 { margin: 0; font-size: 1.25rem }
+.big.why { flex: none; border: 1px solid #ffffff1c; border-radius: 20px; background: #06222bdd }
+.big.why:hover { background: #123944 }
+.help { width: 36rem; line-height: 1.5 }
+.help h3 { margin: 0.5rem 0 0; color: var(--duck) }
+.help .shortcuts { display: block; columns: 2; column-gap: 2rem }
 
 /* Scenery */
 

@@ -1,7 +1,9 @@
 import site
 import widgets/toasts
 import ./bath { Bath }
+import ./commands
 import ./gallery { Gallery }
+import ./help { Help }
 import ./inside { Inside }
 import ./scenery { Weather }
 import ./stage { Stage }
@@ -12,7 +14,7 @@ import ./toy
 const config = site.Config { wasm: ["site/src/engine"] }
 
 view Page() {
-  <main class="bathroom dark {toy.finger.treatment.name}">
+  <main class="bathroom dark {toy.finger.treatment.name}" on.keydown={commands.hear(event)}>
     <Stage/>
     <Weather/>
     <div class="side left">
@@ -23,6 +25,7 @@ view Page() {
       <Toolbox/>
       <Bath/>
       <Tones/>
+      <Help/>
     </div>
     <div class="side right">
       <Inside/>

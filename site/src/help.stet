@@ -1,0 +1,46 @@
+// Why fingers wrinkle, and things to try.
+import icons { Icon }
+import widgets/dialog
+import widgets/shortcuts
+import ./commands
+
+pub view Help() {
+  var is_open = false
+
+  <button class="plain big why" on.click={@is_open = true}>
+    <Icon name={icons.lightbulb}/>
+    "Why does it wrinkle?"
+  </button>
+  if @is_open {
+    <dialog.Dialog class="help" aria-labelledby="help-title" on.close={@is_open = false}>
+      <header>
+        <h2 id="help-title">"Why does it wrinkle?"</h2>
+        <button class="ghost icon" aria-label="Close" on.click={@is_open = false}>
+          <Icon name={icons.x}/>
+        </button>
+      </header>
+      <Explanation/>
+    </dialog.Dialog>
+  }
+}
+
+view Explanation() {
+  <p>
+    "Your fingertip is a stiff skin on a soft pad. In the bath, the tiny blood vessels in the pad "
+    "tighten, and the pad shrinks. The skin doesn’t, so now there’s too much of it. It can stand a "
+    "little squeezing, but then it has to buckle, like a rug that’s pushed against a wall."
+  </p>
+  <h3>"Things to try"</h3>
+  <ul>
+    <li>"Pinch a maze and keep holding. Watch the ridges line up and zip together."</li>
+    <li>"Make the skin thicker. Thick skin is harder to bend, so its ridges are further apart."</li>
+    <li>"Drag the lamp to the middle. Without shadows, the folds are harder to see."</li>
+    <li>"Twist a dry fingertip, and then a soaked one. Which one keeps the spiral?"</li>
+    <li>"On a touch screen, push with two fingers at once."</li>
+  </ul>
+  <div class="wide-only">
+    <h3>"Keys"</h3>
+    <p>"Tab to the fingertip, move with the arrow keys, and hold Space to grip."</p>
+    <shortcuts.Sheet commands={commands.all}/>
+  </div>
+}
