@@ -16,11 +16,21 @@
 /* The room, with the finger between two columns of controls */
 
 .bathroom {
+  display: grid;
+  grid-template: "left . right" 100dvh / 19rem 1fr 19rem;
+  background: var(--deep);
+  color: var(--foam);
+  --stage-width: min(100cqw - 36rem, 100cqh * 232 / 256);
+}
+
+.scene {
   position: relative;
   display: grid;
-  grid-template: "left stage right" 100dvh / 19rem minmax(0, 1fr) 19rem;
+  grid-area: 1 / 1 / 2 / -1;
+  place-items: end center;
   overflow: clip;
-  color: var(--foam);
+  isolation: isolate;
+  container-type: size;
   background:
     radial-gradient(ellipse at 50% 35%, transparent 25%, #041920c0),
     linear-gradient(#0a2f39 3px, transparent 0) 50% 0 / 96px 96px,
@@ -61,9 +71,7 @@
 
 .stage {
   position: relative;
-  grid-area: stage;
-  place-self: end center;
-  width: min(100%, 100dvh * 232 / 256);
+  width: var(--stage-width);
   aspect-ratio: 232 / 256;
   user-select: none;
   -webkit-user-select: none;
@@ -233,8 +241,8 @@ dialog h2 { margin: 0; font-size: 1.25rem }
 
 /* Scenery */
 
-.weather { position: relative; grid-area: 1 / 1 / 2 / -1; overflow: clip; pointer-events: none }
-.wind, .water { position: absolute; inset: 0 }
+.weather { pointer-events: none }
+.weather, .wind, .water { position: absolute; inset: 0 }
 .wind { opacity: 0; background: linear-gradient(90deg, #ffb35c20, transparent); transition: opacity 0.6s }
 .drying .wind { opacity: 1 }
 
@@ -251,7 +259,7 @@ dialog h2 { margin: 0; font-size: 1.25rem }
 
 .water {
   height: 104%;
-  translate: 0 92%;
+  translate: 0 93%;
   background: linear-gradient(#2fc0e0d0, #1fb4e424 8%, #1698d830);
   transition: translate 1.4s ease-in-out;
 }
@@ -286,17 +294,55 @@ dialog h2 { margin: 0; font-size: 1.25rem }
 .duck {
   position: absolute;
   bottom: calc(100% - 10px);
-  left: max(1%, 50% - 42dvh);
+  left: calc(50% - var(--stage-width) * 0.48);
   z-index: 1;
-  width: clamp(2.8rem, 9dvh, 5rem);
+  width: max(2.6rem, var(--stage-width) * 0.1);
   animation: bob 2.6s ease-in-out infinite alternate;
 }
 
 @keyframes gust { from { translate: -100% } to { translate: 460% } }
 @keyframes drift { to { translate: 180px } }
-@keyframes rise { to { translate: 20px -95dvh; opacity: 0.2 } }
+@keyframes rise { to { translate: 20px -100cqh; opacity: 0.2 } }
 @keyframes bob { from { rotate: -6deg } to { rotate: 5deg; translate: 0 4px } }
 
 @media (prefers-reduced-motion: reduce) {
   .weather *, .water::after { animation: none; transition: none }
+}
+
+/* On a smaller screen the controls are one column, which scrolls while the finger stays in view. */
+
+@media (width < 68rem), (orientation: portrait) {
+  .bathroom {
+    display: flex;
+    flex-direction: column;
+    gap: 0.5rem;
+    min-height: 100dvh;
+    padding-block: 0.4rem 1rem;
+    --stage-width: min(100cqw, 100cqh * 232 / 256);
+  }
+
+  .side { display: contents }
+  .side > :is(header, section, .why) { margin-inline: 0.5rem }
+  .side > header { order: -1 }
+  .side > :is(section, .big.why) { background: #ffffff0a }
+  .side > section { padding: 0.55rem; gap: 0.45rem }
+  .side > :is(.inside, .tones, .big.why) { order: 1 }
+  .side > .gallery { min-height: 0 }
+  .side h1 { font-size: 1.4rem }
+  .tools { grid-template-columns: repeat(4, 1fr); gap: 0.35rem }
+  .tool { padding-block: 0.4rem 0.3rem; font-size: 0.8rem }
+  .tool svg { width: 1.9rem; height: 1.9rem }
+  .slice { max-width: 26rem; justify-self: center }
+  .toasts { --toasts-inset: 0.5rem auto auto 0.5rem }
+}
+
+@media (orientation: portrait) {
+  .scene { position: sticky; top: 0; z-index: 3; height: min(56svh, 100vw * 256 / 232) }
+  .side > header p { display: none }
+  :root { scroll-padding-top: 58svh }
+}
+
+@media (width < 68rem) and (orientation: landscape) {
+  .bathroom { padding-left: calc(100% - 21rem) }
+  .scene { position: fixed; inset: 0 21rem 0 0 }
 }

@@ -15,8 +15,10 @@ const config = site.Config { wasm: ["site/src/engine"] }
 
 view Page() {
   <main class="bathroom dark {toy.finger.treatment.name}" on.keydown={commands.hear(event)}>
-    <Stage/>
-    <Weather/>
+    <div class="scene">
+      <Stage/>
+      <Weather/>
+    </div>
     <div class="side left">
       <header>
         <h1>"Bath Wrinkles"</h1>
