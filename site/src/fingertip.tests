@@ -72,12 +72,15 @@ fn Fingertip.is_spiral(self, slant: F32) -> Bool {
   })
 }
 
-test "twisting makes a spiral, which winds the other way for the other twist" {
+test "twisting makes a spiral, which winds the way of the twist, and stays on soaked skin" {
   var fingertip = soaked_fingertip()
   fingertip.hold(:twist)
   expect fingertip.is_spiral(-55)
   fingertip.hold(:twist, [vec2(30, 0), vec2(0, -30)])
   fingertip.advance(30)
+  expect fingertip.is_spiral(55)
+  fingertip.hand.release_all()
+  fingertip.advance(10 * steps_per_second)
   expect fingertip.is_spiral(55)
 }
 
@@ -85,6 +88,9 @@ test "pressure from all sides makes a maze" {
   var fingertip = Fingertip {}
   fingertip.hold(:squeeze)
   expect fingertip.is_maze()
+
+  // The maze fills the pad, and isn't just the hub of a star.
+  expect grain_near(fingertip.skin.heights, pad_center + vec2(0, 52), 16).agreement < 0.4
 }
 
 test "pressure from all sides crumples even straight ridges into a maze" {

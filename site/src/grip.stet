@@ -57,7 +57,7 @@ pub inline fn Grip.movement_at(self, at: Vec2) -> Vec2 {
     :push => @pull * hill(distance / 96.0) - offset * (0.14 * hill(distance / 44.0))
     :pinch => @axis() * (-0.3 * offset.dot(@axis()) * plateau(distance / 84.0))
     :twist => twisted(offset, distance / 92.0, @turn)
-    :squeeze => offset * (-0.17 * plateau(distance / reach))
+    :squeeze => offset * (-0.17 * plateau(distance * distance / (reach * reach)))
   }
 }
 
