@@ -97,6 +97,7 @@
 .lamp { cursor: move; outline: none; filter: drop-shadow(0 0 1.5px #7a4a00) }
 .lamp .reach { fill: transparent }
 .lamp:is(:hover, :focus-visible) .reach { stroke: white; stroke-width: 0.8 }
+.lamp text { fill: #ffe9a0; font-size: 5px; font-weight: 700; text-anchor: middle }
 .lamp .bulb { fill: #fff6d6 }
 .lamp path { stroke: #ffe9a0; stroke-width: 1.4; stroke-linecap: round }
 
@@ -178,6 +179,8 @@
 .slice text { fill: var(--foam); font-size: 6px; font-weight: 700; text-anchor: middle }
 .slice .on-pad { fill: #3d0d14 }
 
+.reading { display: flex; justify-content: space-between; font-variant-numeric: tabular-nums }
+.reading strong { color: var(--duck) }
 .gauge { position: relative; margin-bottom: 1.15rem }
 .gauge.buckling > div { background: var(--duck) }
 
@@ -192,8 +195,8 @@
   white-space: nowrap;
 }
 
-.thickness { grid-template-columns: auto 1fr; align-items: center; gap: 0.75rem; font-weight: 700 }
-.thickness input { min-width: 0; accent-color: #58d3e6 }
+.thickness { display: flex; align-items: center; gap: 0.75rem; font-weight: 700 }
+.thickness input { flex: 1; min-width: 0 }
 
 /* Prints */
 

@@ -77,8 +77,8 @@ view Gauge() {
   live is_buckling = @squeeze > buckling_limit
 
   <p class="note reading">
-    "Squeezed by {percent(@squeeze)}, "
-    if @is_buckling { "so it buckles." } else { "so it lies flat." }
+    <span>"Squeezed {percent(@squeeze)}"</span>
+    if @is_buckling { <strong>"Buckling!"</strong> } else { <span>"Not buckling"</span> }
   </p>
   <div class="bar gauge" class.buckling={@is_buckling}>
     <div style.width="{100.0 * min(@squeeze / gauge_end, 1.0)}%"></div>

@@ -33,7 +33,7 @@ const glow_color = rgb(0.12, 0.03, 0)
 const furrow_shade = rgb(0.34, 0.5, 0.48)
 
 // What's the same for every pixel of one picture.
-data Lighting { toward: Vec3, halfway: Vec3, pale: Rgb, pink: Rgb, gloss: F32 }
+data Lighting { toward: Vec3, halfway: Vec3, pale: Rgb, pink: Rgb, gloss: F32, sheen: F32 }
 
 // It keeps the tissue, which is slow to work out and never changes.
 pub unique type Painter { tissues: List<Tissue> }
@@ -71,7 +71,9 @@ fn lighting_of(scene: Scene) -> Lighting {
     halfway: (toward + vec3(0, 0, 1)).normalize_or_zero(),
     pale,
     pink: pale.times(rgb(1.03, 0.9, 0.92)),
-    gloss: mix(0.04, 0.3, wet),
+    gloss: mix(0.05, 0.3, wet),
+    // Darker skin shows its shape more by what it reflects than by its shadows.
+    sheen: 0.3 * (0.8 - pale.g),
   }
 }
 
@@ -109,7 +111,7 @@ inline fn shade(spot: Spot, lighting: Lighting) -> Rgb {
   light = shadow_color + glow_color * facing + lamp_color * (direct * (1.45 - 0.55 * direct))
   exposure = -furrow_shade * (spot.swing * positive(1.0 - openness * 1.4) + groove(spot)) + 1.0
   glint = positive(normal.dot(lighting.halfway) * 22.0 - 21.0)
-  shine = glint * glint * glint * lighting.gloss * spot.lit
+  shine = glint * glint * glint * lighting.gloss * spot.lit + direct * direct * lighting.sheen
   lighting.pale.mix(lighting.pink, spot.tissue.flush).times(light).times(exposure) + shine
 }
 

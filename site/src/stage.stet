@@ -2,6 +2,7 @@
 import shading { Vec2, vec2 }
 import ./canvas { FingerCanvas }
 import ./grid { height, pad_center, width }
+import ./lamp { Lamp }
 import ./marks { GripMark }
 import ./scenery { LampGlow, Nail }
 import ./toy
@@ -104,5 +105,6 @@ view LampHandle(on.grab: Int) {
     <circle class="reach" r="13"/>
     <circle class="bulb" r="5.5"/>
     for ray in 0..8 { <path transform="rotate({45 * ray})" d="M 7.8 0 H 10"/> }
+    if toy.lamp == Lamp() { <text y="-14">"Drag me"</text> }
   </g>
 }

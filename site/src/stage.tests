@@ -80,13 +80,13 @@ fn sidelight(tab: BrowserTab) -> Int {
 
 test "dragging the lamp moves the light, and doesn't touch the skin" {
   tab = open_toy()
-  expect sidelight(tab) > 50
+  expect sidelight(tab) > 50 and tab.is_visible("Drag me")
   tab.hover(css(".lamp"))
   tab.pointer_down()
   point(tab, 260.0, 120.0)
   expect grips(tab) == 0
   tab.pointer_up()
-  expect sidelight(tab) < -50
+  expect sidelight(tab) < -50 and not tab.is_visible("Drag me")
 
   hold(tab, "Push")
   point(tab, 60.0, 104.0)
