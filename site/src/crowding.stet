@@ -8,6 +8,9 @@ import ./grid { cell_count, height, width }
 // Ridges stay straight under as much as this, which is more than soaking alone gives.
 const crumpling_limit: F32 = 0.105
 
+// Any more than this would chop the maze's walls into lumps.
+const most_crowding: F32 = 0.06
+
 // Directions are averaged over square patches that are this many cells wide.
 const patch_size = 8
 const patches_across = width / patch_size
@@ -31,7 +34,7 @@ pub fn Facing.of(relief: [F32]) -> Facing {
 
 // The uneven part of a cell's compression, once the ridges round it have taken up their share.
 pub fn Facing.left_over(self, cell: Int, compression: Compression) -> Vec2 {
-  crowding = max(compression.least() - crumpling_limit, 0.0)
+  crowding = (compression.least() - crumpling_limit).clamp(0.0, most_crowding)
   compression.uneven - vec2(@x[patch_of(cell)], @y[patch_of(cell)]) * crowding
 }
 
