@@ -35,7 +35,9 @@ pub fn Fingertip.shrinkage(self) -> F32 { F32(@wetness) * (full_shrinkage / soak
 // How much each cell of the skin is squeezed, by the pad and by the hand together.
 pub fn Fingertip.load(self) -> List<Compression> {
   claim result.size == cell_count
-  claim if @wetness == 0 and @hand.grips.is_empty() { result.all(spot => not spot.buckles()) }
+
+  // A pad that has shrunk by less than the limit never wrinkles the skin by itself.
+  claim if @wetness <= 390 and @hand.grips.is_empty() { result.all(spot => not spot.buckles()) }
 
   shrunk = Compression { even: @shrinkage() }
   if @hand.grips.is_empty() {
@@ -123,9 +125,17 @@ pub fn Fingertip.advance(edit self, steps: Size) {
   // A dry, untouched fingertip is smooth after a little over three seconds, and stays so.
   claim if old @is_dry_and_untouched() and steps >= 91 { @skin.is_smooth() }
 
-  spec was_left_alone = @is_dry_and_untouched()
+  // That's so however the steps are shared out among frames.
+  claim every left: Int {
+    if old @is_smooth_within(left) { @is_smooth_within(left - steps) }
+  }
+
+  spec start = self
+  prove if @is_dry_and_untouched() { @is_smooth_within(full_strength + 1 + fading_steps) }
   for done in 0..steps {
-    invariant if was_left_alone { @is_smooth_within(full_strength + 1 + fading_steps - done) }
+    invariant every left: Int {
+      if start.is_smooth_within(left) { @is_smooth_within(left - done) }
+    }
 
     @step()
   }

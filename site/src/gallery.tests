@@ -101,3 +101,11 @@ test "a damaged print is left off the wall, and the rest still work" {
   tab.click("Press a print")
   expect numbers(tab) == ["1"]
 }
+
+test "a print that can't be saved stays on the wall, and the page says so" {
+  tab = open_toy()
+  tab.set_storage_full(true)
+  tab.click("Press a print")
+  wait(500ms)
+  expect numbers(tab) == ["1"] and tab.has_text(role(:alert), "save")
+}

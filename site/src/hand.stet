@@ -35,6 +35,8 @@ pub fn Hand.drag(edit self, pointer: Int, to: Vec2) {
 }
 
 pub fn Hand.release(edit self, pointer: Int) {
+  claim every grip in @grips { grip.holder != pointer }
+
   for edit grip in @grips {
     if grip.holder == pointer { grip.holder = none }
   }

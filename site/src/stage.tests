@@ -98,3 +98,12 @@ test "the arrow keys move the lamp when it has the focus, and leave the cursor a
   for _ in 0..15 { tab.press_in(css(".lamp"), "right") }
   expect sidelight(tab) < -50 and tab.attribute(css(".cursor"), "cx") == "96"
 }
+
+test "leaving the window lets go of the skin" {
+  tab = open_toy()
+  hold(tab, "Pinch")
+  expect grips(tab) == 1
+  tab.hide()
+  tab.show()
+  expect grips(tab) == 0
+}
