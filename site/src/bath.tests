@@ -49,3 +49,17 @@ test "a dry fingertip looks just as it did once a twist has worn off" {
   wait(3200ms)
   expect shades(tab, :level, y: 70.0) == smooth
 }
+
+test "a fast screen doesn't soak it any faster" {
+  set_time_limit(120s)
+  tab = open_toy()
+  tab.click("Dry")
+  wait(2s)
+  tab.set_frame_rate(120)
+  wait(200ms)
+  tab.click("Soak")
+  wait(1s)
+
+  // That's 30 steps of 0.7%, give or take one.
+  expect ["20% soaked", "21% soaked"].has(wetness(tab))
+}
