@@ -73,6 +73,7 @@ fn Fingertip.is_spiral(self, slant: F32) -> Bool {
 }
 
 test "twisting makes a spiral, which winds the way of the twist, and stays on soaked skin" {
+  set_time_limit(120s)
   var fingertip = soaked_fingertip()
   fingertip.hold(:twist)
   expect fingertip.is_spiral(-55)

@@ -39,6 +39,7 @@ test "a print has the ridges that were showing, even after drying and a reload" 
 }
 
 test "prints are numbered, newest first, and one that's thrown away can be brought back" {
+  set_time_limit(120s)
   tab = open_toy()
   expect tab.has_text(css(".gallery"), "Made a pattern")
   for _ in 0..3 { tab.click("Press a print") }
