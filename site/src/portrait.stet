@@ -30,6 +30,7 @@ const shadow_color = rgb(0.67, 0.57, 0.58)
 // Light that goes into skin comes back out red.
 const glow_color = rgb(0.12, 0.03, 0)
 
+// The share of each color that's lost at the bottom of the deepest furrow.
 const furrow_shade = rgb(0.34, 0.5, 0.48)
 
 // What's the same for every pixel of one picture.
@@ -77,7 +78,8 @@ fn lighting_of(scene: Scene) -> Lighting {
   }
 }
 
-// A cell's pixels are shaded side by side in vectors, which come in fours.
+// A cell's pixels are shaded side by side in vectors, which come in fours. So its nine pixels are
+// padded to twelve, and these say where in the cell each one is.
 const lanes = 12
 const rightward: [F32; lanes] = [0, 0.333, 0.667, 0, 0.333, 0.667, 0, 0.333, 0.667, 0, 0, 0]
 const downward: [F32; lanes] = [0, 0, 0, 0.333, 0.333, 0.333, 0.667, 0.667, 0.667, 0, 0, 0]
@@ -106,10 +108,13 @@ inline fn shade(spot: Spot, lighting: Lighting) -> Rgb {
   slope = spot.bulge_slope + fold + fingerprint_slope(spot)
   normal = vec3(-slope.x, -slope.y, 1) * (1.0 / (1.0 + slope.length_squared()).sqrt())
 
+  // Direct light levels off as it gets brighter, so that pale skin doesn't burn out to white.
   facing = normal.dot(lighting.toward)
   direct = positive(facing) * spot.lit
   light = shadow_color + glow_color * facing + lamp_color * (direct * (1.45 - 0.55 * direct))
   exposure = -furrow_shade * (spot.swing * positive(1.0 - openness * 1.4) + groove(spot)) + 1.0
+
+  // Wet skin glints where it's within about 17 degrees of mirroring the lamp.
   glint = positive(normal.dot(lighting.halfway) * 22.0 - 21.0)
   shine = glint * glint * glint * lighting.gloss * spot.lit + direct * direct * lighting.sheen
   lighting.pale.mix(lighting.pink, spot.tissue.flush).times(light).times(exposure) + shine
@@ -121,6 +126,7 @@ inline fn fingerprint_slope(spot: Spot) -> Vec2 {
   spot.line_slope * (-phase * (1.0 - phase.abs()) * (0.5 + 1.1 * spot.tissue.speckle))
 }
 
+// The grooves between those lines are a little darker, so they show by any light.
 inline fn groove(spot: Spot) -> F32 {
   phase = fract(spot.tissue.line) * 2.0 - 1.0
   0.16 * phase * phase * (1.2 - spot.tissue.speckle)
