@@ -1,7 +1,7 @@
 // Ways to read a pattern off a grid of heights, which share no code with the simulation.
-import math { pi }
-import shading { Vec2, vec2 }
-import ./grid { index_of }
+import math { pi, tau }
+import shading { Vec2, direction, vec2 }
+import ./grid { cell_count, index_of, place_of }
 import ./skin { Height }
 
 // Which way the ridges run near a point. The angle is in degrees clockwise from level, from 0 to
@@ -30,22 +30,38 @@ pub fn Grain.runs_at(self, degrees: F32, within: F32 = 12) -> Bool {
   @agreement > 0.7 and ((@degrees - degrees + 90.0).floor_mod(180) - 90.0).abs() < within
 }
 
-// The average distance between ridges in the middle of the pad. Random lines cross ridges that are
-// a distance d apart 4 / (pi * d) times for each unit of their length, whichever way the ridges
-// run.
+// The average distance between ridges in the middle of the pad. Each ridge has two edges, so that's
+// twice the area for each unit of edge.
 pub fn measured_spacing(heights: [Height]) -> F32 {
-  var crossings = 0, length = 0
+  var edge_length: F32 = 0, area = 0
   for y in 60..170 {
     for x in 46..146 {
-      is_ridge = heights[index_of(x, y)] > 0
-      crossings += Int(is_ridge != (heights[index_of(x + 1, y)] > 0))
-      crossings += Int(is_ridge != (heights[index_of(x, y + 1)] > 0))
-      length += 2
+      here = heights[index_of(x, y)]
+      (right, below) = (heights[index_of(x + 1, y)], heights[index_of(x, y + 1)])
+      crossings = Int((here > 0) != (right > 0)) + Int((here > 0) != (below > 0))
+
+      // A slanting edge crosses more rows and columns than a level one that's as long.
+      slope = vec2(F32(right - here), F32(below - here))
+      if crossings > 0 {
+        edge_length += F32(crossings) * slope.length() / (slope.x.abs() + slope.y.abs())
+      }
+
+      area += 1
     }
   }
 
-  4.0 * F32(length) / (F32(pi) * F32(crossings))
+  2.0 * F32(area) / edge_length
 }
 
 // The greatest height or depth.
 pub fn peak(heights: [Height]) -> Int { heights.map(height => Int(height).abs()).max() else 0 }
+
+test "straight ridges measure as far apart as they are, whichever way they run" {
+  gap = each(F32(9), 15, 21)
+  way = direction(each(F32(0), 20, 45, 90, 135).to_radians())
+  heights: List<Height> = List.filled_by(cell_count, cell => {
+    i16((600.0 * (0.3 + place_of(cell).dot(way) * F32(tau) / gap).cos()).to_int_clamped())
+  })
+
+  expect (measured_spacing(heights) / gap).is_near(1.0, 0.05)
+}
