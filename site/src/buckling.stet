@@ -6,10 +6,11 @@
 // branches them and zips them together.
 import math { tau }
 import shading { Vec2, mix, random, vec2 }
+import ./between { Between }
 import ./blur { blurred }
 import ./compression { Compression, buckling_limit }
 import ./crowding { Facing }
-import ./grid { cell_count, width }
+import ./grid { cell_count, height, pad_center, place_of, width }
 
 // The size of the flaws that get flat skin started, where the tallest ridge is 1.
 const flaw_size: F32 = 0.004
@@ -36,6 +37,16 @@ pub fn next_relief(relief: [F32], load: [Compression], spacing: F32, seed: u16) 
   }
 
   next
+}
+
+// The same pattern, spread out from the middle of the pad. A factor under 1 draws it in, and leaves
+// flat skin round it.
+pub fn magnified(relief: [F32], factor: F32) -> List<F32> {
+  List.filled_by(cell_count, cell => {
+    from = pad_center + (place_of(cell) - pad_center) / factor
+    is_on_grid = 0.0 <= from.x <= F32(width - 1) and 0.0 <= from.y <= F32(height - 1)
+    if is_on_grid { Between.cells_round(from).number(relief) } else { 0.0 }
+  })
 }
 
 // The more spare skin there is, the deeper it folds.

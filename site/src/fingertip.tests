@@ -2,7 +2,8 @@ import math { tau }
 import shading { direction, vec2 }
 import ./grid { index_of, pad_center }
 import ./grip { Tool }
-import ./measures { grain_near, peak }
+import ./measures { grain_near, measured_spacing, peak }
+import ./skin { thickest, thinnest }
 
 fn soaked_fingertip() -> Fingertip {
   var fingertip = Fingertip { wetness: soaked }
@@ -101,6 +102,77 @@ test "pressure from all sides crumples even straight ridges into a maze" {
   fingertip.hold(:squeeze)
   fingertip.advance(60)
   expect fingertip.is_maze() and grain_near(fingertip.skin.heights, pad_center, 24).agreement < 0.3
+}
+
+// Leaves the slider at each of these for a while. Wherever it's thicker than at another stop, the
+// ridges have to be further apart, whichever way it came to them.
+fn Fingertip.expect_spacing_to_follow(edit self, stops: [Thickness], steps: Size) {
+  var seen = List<(Thickness, F32)>()
+  for thickness in stops {
+    @thickness = thickness
+    @advance(steps)
+    gap = measured_spacing(@skin.heights)
+    for (other, other_gap) in seen {
+      if other < thickness { expect other_gap < gap }
+      if other > thickness { expect other_gap > gap }
+    }
+
+    seen.push((thickness, gap))
+  }
+}
+
+test "on soaked skin, a maze and straight ridges both follow the thickness up and down" {
+  set_time_limit(120s)
+  var fingertip = soaked_fingertip()
+  if each(false, true) {
+    fingertip.hold(:pinch)
+    fingertip.hand.release_all()
+    fingertip.advance(45)
+  }
+
+  fingertip.expect_spacing_to_follow([1, 2, 3, 4, 5, 6, 7, 6, 5, 4, 3, 2, 1], steps_per_second)
+}
+
+test "the spacing follows any jumps of the slider" (seed: u16, stops: [Thickness; 3]) {
+  set_time_limit(240s)
+  var fingertip = Fingertip { wetness: soaked, seed }
+  fingertip.advance(steps_per_second)
+  fingertip.expect_spacing_to_follow(stops, steps_per_second)
+}
+
+test "ridges don't creep back to the spacing of another thickness" {
+  set_time_limit(120s)
+  var fingertip = soaked_fingertip()
+  fingertip.expect_spacing_to_follow([7, 6, 2, 1, 2, 6], 5 * steps_per_second)
+}
+
+test "thicker skin comes out of the bath with its ridges further apart" {
+  set_time_limit(120s)
+  var last_gap: F32 = 0
+  for thickness in thinnest..=thickest {
+    var fingertip = Fingertip { wetness: 380, treatment: :soaking, thickness }
+    fingertip.advance(3 * steps_per_second)
+    gap = measured_spacing(fingertip.skin.heights)
+    expect gap > last_gap
+    last_gap = gap
+  }
+}
+
+test "thicker skin keeps its pattern, spread out from the middle" {
+  var fingertip = Fingertip { wetness: soaked, thickness: thinnest }
+  fingertip.advance(60)
+  fine = copy fingertip.skin.heights
+  fingertip.thickness = thickest
+  fingertip.advance(15)
+
+  // The spacing has gone from 9 cells to 21, so what was 3 cells out is now 7.
+  for down in -6..=6 {
+    for right in -6..=6 {
+      before = fine[index_of(96 + 3 * right, 104 + 3 * down)]
+      after = fingertip.skin.heights[index_of(96 + 7 * right, 104 + 7 * down)]
+      if before.abs() > 400 { expect (after > 0) == (before > 0) }
+    }
+  }
 }
 
 test "every tool wrinkles a dry fingertip, which is smooth again soon after" {

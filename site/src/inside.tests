@@ -54,6 +54,23 @@ test "thicker skin has fewer ridges, in the slice and on the finger" {
   expect furrows(shades(tab, :level)) < fine_finger - 1
 }
 
+test "the slider spaces a soaked fingertip's ridges out, and draws them back in" {
+  set_time_limit(120s)
+  tab = open_toy()
+  tab.type("Thickness", "1")
+  hold(tab, "Pinch")
+  wait(3s)
+  tab.pointer_up()
+  wait(1500ms)
+
+  // These forty cells hold four ridges that are 10 apart, or two that are 20 apart.
+  for (thickness, ridges) in [("6", 2), ("1", 4)] {
+    tab.type("Thickness", thickness)
+    wait(500ms)
+    expect crests(levels(tab)[40..=80]) == ridges
+  }
+}
+
 test "choosing a color repaints the finger" {
   tab = open_toy()
   wait(200ms)

@@ -26,7 +26,11 @@ claim every thin: Thickness {
   }
 }
 
-pub data Skin { heights: List<Height> } where heights.size == cell_count
+pub data Skin {
+  heights: List<Height>,
+  // The thickness that it had in its latest step.
+  spaced_for: Thickness = thinnest,
+} where heights.size == cell_count
 
 pub fn Skin.new() -> Skin {
   claim result.is_smooth()
@@ -45,7 +49,13 @@ pub fn Skin.step(edit self, load: [Compression], thickness: Thickness, seed: u16
     load[cell].greatest() > buckling_limit or has_faded(old @heights[cell], @heights[cell])
   }
 
-  relief = @heights.map(height => F32(height) / tallest)
+  // Ridges that have settled hardly ever merge or split, so they'd keep their old spacing.
+  var relief = @heights.map(height => F32(height) / tallest)
+  if thickness != @spaced_for {
+    relief = buckling.magnified(relief, F32(spacing(thickness)) / F32(spacing(@spaced_for)))
+    @spaced_for = thickness
+  }
+
   proposed = buckling.next_relief(relief, load, F32(spacing(thickness)), seed)
   for cell in 0..cell_count {
     @heights[cell] = if load[cell].buckles() {
