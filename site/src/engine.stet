@@ -5,6 +5,8 @@ import ./portrait { Painter, Scene }
 import ./print { Print }
 
 export fn advanced(take fingertip: Fingertip, steps: Size) -> Fingertip {
+  claim identical(result, (old fingertip).after(steps))
+
   fingertip.advance(steps)
   fingertip
 }

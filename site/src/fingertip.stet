@@ -4,7 +4,7 @@ import ./compression { Compression }
 import ./grid { cell_count, padding, width }
 import ./grip { full_strength }
 import ./hand { Hand }
-import ./skin { Skin, Thickness, least_fade, tallest }
+import ./skin { Skin, Thickness, has_faded, least_fade, tallest }
 
 pub const steps_per_second = 30
 
@@ -37,7 +37,10 @@ pub fn Fingertip.load(self) -> List<Compression> {
   claim result.size == cell_count
 
   // A pad that has shrunk by less than the limit never wrinkles the skin by itself.
-  claim if @wetness <= 390 and @hand.grips.is_empty() { result.all(spot => not spot.buckles()) }
+  claim if @wetness < 400 and @hand.grips.is_empty() { result.all(spot => not spot.buckles()) }
+
+  // Nothing can wrinkle skin that has no pad under it.
+  claim every cell in 0..cell_count { padding[cell] > 0 or not result[cell].buckles() }
 
   shrunk = Compression { even: @shrinkage() }
   if @hand.grips.is_empty() {
@@ -101,6 +104,16 @@ spec fn Fingertip.is_smooth_within(self, steps: Int) -> Bool {
 }
 
 fn Fingertip.step(edit self) {
+  // Wrinkles grow only where this fingertip's own pad and hand squeeze the skin by more than 4%.
+  claim every cell in 0..cell_count {
+    @load()[cell].greatest() > 0.04 or has_faded(old @skin.heights[cell], @skin.heights[cell])
+  }
+
+  // While the gauge says that nothing is buckling, no wrinkle grows.
+  claim every cell in 0..cell_count {
+    @hardest_squeeze > 0.04 or has_faded(old @skin.heights[cell], @skin.heights[cell])
+  }
+
   claim every steps: Int {
     if old @is_smooth_within(steps) { @is_smooth_within(steps - 1) }
   }
@@ -113,6 +126,9 @@ fn Fingertip.step(edit self) {
 }
 
 fn hardest_of(load: [Compression]) -> F32 {
+  claim every spot in load { not (spot.greatest() > result) }
+  claim result >= 0.0
+
   var hardest: F32 = 0
   for spot in load {
     if spot.greatest() > hardest { hardest = spot.greatest() }
@@ -121,7 +137,20 @@ fn hardest_of(load: [Compression]) -> F32 {
   hardest
 }
 
+// Only claims use this, since they can't call a method that edits.
+fn stepped(take fingertip: Fingertip) -> Fingertip {
+  fingertip.step()
+  fingertip
+}
+
+pub spec fn Fingertip.after(self, steps: Int) -> Fingertip {
+  if steps <= 0 { self } else { stepped(@after(steps - 1)) }
+}
+
 pub fn Fingertip.advance(edit self, steps: Size) {
+  // It changes only by its steps, so the rules of a step hold all the way.
+  claim identical(self, (old self).after(steps))
+
   // A dry, untouched fingertip is smooth after a little over three seconds, and stays so.
   claim if old @is_dry_and_untouched() and steps >= 91 { @skin.is_smooth() }
 
@@ -133,6 +162,7 @@ pub fn Fingertip.advance(edit self, steps: Size) {
   spec start = self
   prove if @is_dry_and_untouched() { @is_smooth_within(full_strength + 1 + fading_steps) }
   for done in 0..steps {
+    invariant identical(self, start.after(done))
     invariant every left: Int {
       if start.is_smooth_within(left) { @is_smooth_within(left - done) }
     }
