@@ -133,11 +133,15 @@ test "on soaked skin, a maze and straight ridges both follow the thickness up an
   fingertip.expect_spacing_to_follow([1, 2, 3, 4, 5, 6, 7, 6, 5, 4, 3, 2, 1], steps_per_second)
 }
 
-test "the spacing follows any jumps of the slider" (seed: u16, stops: [Thickness; 3]) {
-  set_time_limit(240s)
-  var fingertip = Fingertip { wetness: soaked, seed }
-  fingertip.advance(steps_per_second)
-  fingertip.expect_spacing_to_follow(stops, steps_per_second)
+test "the spacing follows a jump of the slider from any thickness to any other" {
+  set_time_limit(120s)
+  from = each(thinnest..=thickest)
+  var settled = Fingertip { wetness: soaked, thickness: from, seed: u16(from) }
+  settled.advance(steps_per_second)
+  for to in thinnest..=thickest {
+    var fingertip = copy settled
+    fingertip.expect_spacing_to_follow([from, to], steps_per_second / 2)
+  }
 }
 
 test "ridges don't creep back to the spacing of another thickness" {
