@@ -68,6 +68,13 @@ pub fn Fingertip.is_done_with(self, treatment: Treatment) -> Bool {
 
 // Starts a treatment, or stops it if it's the one that's under way.
 pub fn Fingertip.toggle(edit self, treatment: Treatment) {
+  // Dry always starts on a wet fingertip, even in the middle of a bath.
+  claim if treatment == :drying and old @treatment != :drying and @wetness > 0 {
+    @treatment == :drying
+  }
+
+  claim identical(self, Fingertip { ..old self, treatment: @treatment, seed: @seed })
+
   @treatment = if @treatment == treatment or @is_done_with(treatment) {
     :resting
   } else {
@@ -93,6 +100,11 @@ spec fn Fingertip.is_dry_and_untouched(self) -> Bool {
   @wetness == 0 and @treatment != :soaking and not @hand.is_holding()
 }
 
+spec fn Fingertip.is_dry_within(self, steps: Int) -> Bool {
+  @is_dry_and_untouched()
+    or (@treatment == :drying and @wetness <= steps * drying_per_step and not @hand.is_holding())
+}
+
 // It takes this long for the tallest wrinkle to fade.
 const fading_steps = tallest / least_fade
 
@@ -116,6 +128,10 @@ fn Fingertip.step(edit self) {
 
   claim every steps: Int {
     if old @is_smooth_within(steps) { @is_smooth_within(steps - 1) }
+  }
+
+  claim every steps: Int {
+    if old @is_dry_within(steps) { @is_dry_within(steps - 1) }
   }
 
   @treat()
@@ -159,6 +175,11 @@ pub fn Fingertip.advance(edit self, steps: Size) {
     if old @is_smooth_within(left) { @is_smooth_within(left - steps) }
   }
 
+  // Left alone under the dryer, any fingertip is dry within 100 steps, and so smooth within 191.
+  spec is_left_to_dry = old @treatment == :drying and not old @hand.is_holding()
+  claim if is_left_to_dry and steps >= 100 { @wetness == 0 }
+  claim if is_left_to_dry and steps >= 191 { @skin.is_smooth() }
+
   spec start = self
   prove if @is_dry_and_untouched() { @is_smooth_within(full_strength + 1 + fading_steps) }
   for done in 0..steps {
@@ -166,6 +187,9 @@ pub fn Fingertip.advance(edit self, steps: Size) {
     invariant every left: Int {
       if start.is_smooth_within(left) { @is_smooth_within(left - done) }
     }
+
+    invariant if is_left_to_dry { @is_dry_within(100 - done) }
+    invariant if is_left_to_dry and done >= 100 { @is_smooth_within(191 - done) }
 
     @step()
   }

@@ -29,6 +29,9 @@ pub fn Hand.press(edit self, pointer: Int, tool: Tool, at: Vec2) {
 }
 
 pub fn Hand.drag(edit self, pointer: Int, to: Vec2) {
+  // A pointer that only passes over the skin never takes hold of it, or keeps a grip from fading.
+  claim if not (old @grips).any(grip => grip.holder == pointer) { identical(self, old self) }
+
   for edit grip in @grips {
     if grip.holder == pointer { grip.drag_to(to) }
   }
@@ -36,6 +39,11 @@ pub fn Hand.drag(edit self, pointer: Int, to: Vec2) {
 
 pub fn Hand.release(edit self, pointer: Int) {
   claim every grip in @grips { grip.holder != pointer }
+
+  // Once the last pointer lets go, the skin is untouched.
+  claim if every grip in old @grips { grip.holder is none or grip.holder == pointer } {
+    not @is_holding()
+  }
 
   for edit grip in @grips {
     if grip.holder == pointer { grip.holder = none }

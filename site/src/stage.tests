@@ -1,4 +1,4 @@
-import test_tabs { BrowserTab, css, wait }
+import test_tabs { BrowserTab, css, role, wait }
 import ./playing { furrows, grips, hold, open_toy, point, shades }
 
 with test_tabs
@@ -105,5 +105,32 @@ test "leaving the window lets go of the skin" {
   expect grips(tab) == 1
   tab.hide()
   tab.show()
+  expect grips(tab) == 0
+}
+
+test "a dialog that opens over a held grip doesn't leave it holding" {
+  tab = open_toy()
+  hold(tab, "Pinch")
+  tab.press_in("Why does it wrinkle?", "enter")
+  expect grips(tab) == 1 and tab.is_visible(role(:dialog))
+  tab.pointer_up()
+  expect grips(tab) == 0
+
+  tab.press("escape")
+  tab.finger_down(css(".touch"), 96.0, 104.0)
+  tab.press_in("Why does it wrinkle?", "enter")
+  expect grips(tab) == 1 and tab.is_visible(role(:dialog))
+  tab.finger_up()
+  expect grips(tab) == 0
+}
+
+test "fingers that lift one at a time each let go of their own grip" {
+  tab = open_toy()
+  tab.click("Squeeze")
+  tab.finger_down(css(".touch"), 60.0, 104.0, finger: 1)
+  tab.finger_down(css(".touch"), 130.0, 104.0, finger: 2)
+  tab.finger_up(finger: 1)
+  expect position(tab, ".mark") == [130.0, 104.0]
+  tab.finger_up(finger: 2)
   expect grips(tab) == 0
 }
