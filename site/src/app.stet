@@ -1,6 +1,7 @@
 import site
 import widgets/toasts
 import ./bath { Bath }
+import ./chance { Chance, RealChance }
 import ./commands
 import ./gallery { Gallery }
 import ./help { Help }
@@ -12,6 +13,8 @@ import ./tones { Tones }
 import ./toy
 
 const config = site.Config { wasm: ["site/src/engine"] }
+
+with Chance = RealChance {}
 
 view Page() {
   <main class="bathroom dark {toy.finger.treatment.name}" on.keydown={commands.hear(event)}>

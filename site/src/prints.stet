@@ -1,7 +1,7 @@
 // The prints that are saved in this browser.
-import page
 import storage
 import widgets/toasts
+import ./chance { Chance }
 import ./print { Print }
 import ./toy
 
@@ -20,16 +20,24 @@ pub live keys = @saved.all.keys().sorted_by(key => (@saved.all[key].number, key[
 
 pub fn find(key: Str) -> Print? { @saved.all.get(key) }
 
+// This is apart so that a claim can name it, which it can't do with the storage's own `set`.
+fn save_new(print: Print) { @saved.set(Chance.new_key(), print) }
+
 pub fn press() {
+  // What's saved has every height of the skin.
+  claim before save_new(print) {
+    last toy.skin() returned skin and print.heights == skin.heights
+  }
+
   if @is_loading { return }
   if @saved.all.size >= most_prints {
     toasts.show("The wall is full. Throw a print away to make room.", kind: :warning)
     return
   }
 
-  print = Print.of(toy.finger.skin, @saved.all.map((_, other) => other.number) + @thrown_numbers)
+  print = Print.of(toy.skin(), @saved.all.map((_, other) => other.number) + @thrown_numbers)
   toasts.show("You pressed print {print.number}.", duration: 2s)
-  @saved.set(page.uuid(), print)
+  save_new(print)
 }
 
 pub action throw_away(key: Text) {

@@ -1,11 +1,12 @@
 // The fingertip that's on the page, and the clock that runs it.
 import shading { Vec2 }
+import ./chance { Chance }
 import ./engine
 import ./fingertip { Fingertip, Treatment, steps_per_second }
 import ./grip { Tool }
 import ./lamp { Lamp }
 import ./portrait { Scene, Tone }
-import ./skin { Thickness }
+import ./skin { Skin, Thickness }
 
 const step_ms = 1000.0 / steps_per_second
 
@@ -13,11 +14,12 @@ const step_ms = 1000.0 / steps_per_second
 const most_steps_per_frame = 3
 
 // It starts in the bath and nearly ready to buckle, so the first wrinkles come at once.
-pub var finger = Fingertip { wetness: 380, treatment: :soaking, seed: u16(Random.below(65536)) }
+pub var finger = Fingertip { wetness: 380, treatment: :soaking, seed: Chance.first_seed() }
 pub var tool = Tool.push
 pub var lamp = Lamp()
 pub var tone = Tone.honey
 
+pub fn skin() -> Skin { @finger.skin }
 pub fn scene() -> Scene { Scene { fingertip: @finger, lamp: @lamp, tone: @tone } }
 
 task run_skin {

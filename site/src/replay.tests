@@ -1,0 +1,116 @@
+// Plays the page beside a plain Fingertip, which is what the claims are about. The two have to
+// agree in every cell.
+import json
+import test_tabs { BrowserTab, css, wait }
+import ./chance { Chance }
+import ./fingertip { Fingertip }
+import ./grid { index_of, pad_center }
+import ./lamp { Lamp }
+import ./playing { open_toy }
+import ./portrait { Painter, Scene, pixels_across }
+import ./print { Print }
+import ./skin { Height }
+
+const seed: u16 = 2027
+
+shared type ChosenChance { keys: Int = 0 }
+
+ChosenChance is Chance {
+  fn first_seed(self) -> u16 { seed }
+
+  fn new_key(edit self) -> Text {
+    @keys += 1
+    "{@keys}"
+  }
+}
+
+with test_tabs, Chance = ChosenChance {}
+
+fn opening_fingertip() -> Fingertip { Fingertip { wetness: 380, treatment: :soaking, seed } }
+
+// The slice starts at column 36 of row 104. Flat skin is drawn at 22, and the tallest ridge at 15.
+fn Fingertip.slice(self) -> Text {
+  List
+    .filled_by(121, x => {
+      "{x},{(22.0 - 7.0 * (F64(@skin.heights[index_of(36 + x, 104)]) / 1000.0)).to_fixed(1)}"
+    })
+    .join(" ")
+}
+
+// Lets the page run, and then takes as many steps as it has. The slice tells how many that was, so
+// the ridges there have to be moving.
+fn Fingertip.run_beside(edit self, tab: BrowserTab, time: Duration) {
+  wait(time)
+  slice = tab.attribute(css(".slice .skin"), "points")
+  for _ in 0..time.ms() * 30 / 1000 + 3 {
+    @advance(1)
+    if slice == @slice() { return }
+  }
+
+  panic("the page's skin isn't what any number of steps gives")
+}
+
+fn saved_heights(tab: BrowserTab, key: Int) -> List<Height> {
+  file = tab.stored_file("prints/{key}") else panic("print {key} wasn't saved")
+  json.decode<Print>(file.text()).heights
+}
+
+test "each print is saved with every height that the skin had when it was pressed" {
+  set_time_limit(120s)
+  tab = open_toy()
+  var fingertip = opening_fingertip(), pressed = List<List<Height>>()
+
+  // The first is of a maze that's still growing.
+  fingertip.run_beside(tab, 1s)
+  tab.click("Press a print")
+  pressed.push(fingertip.skin.heights)
+
+  // The second is of thicker skin, in a grip that's still held.
+  tab.type("Thickness", "4")
+  fingertip.thickness = 4
+  tab.click("Twist")
+  tab.focus(css(".touch"))
+  tab.key_down("space")
+  fingertip.hand.press(-1, :twist, pad_center)
+  fingertip.run_beside(tab, 500ms)
+  tab.press("p")
+  pressed.push(fingertip.skin.heights)
+
+  // The third is of ridges that are fading.
+  tab.key_up("space")
+  fingertip.hand.release(-1)
+  tab.click("Dry")
+  fingertip.toggle(:drying)
+  fingertip.run_beside(tab, 1300ms)
+  tab.click("Press a print")
+  pressed.push(fingertip.skin.heights)
+
+  wait(3s)
+  tab.reload()
+  for i, heights in pressed {
+    expect heights.any(height => height > 100)
+    expect saved_heights(tab, i + 1) == heights
+  }
+}
+
+test "the picture is of the same skin as a print that's pressed from it" {
+  set_time_limit(120s)
+  tab = open_toy()
+  var fingertip = opening_fingertip()
+  fingertip.run_beside(tab, 1s)
+  tab.click("Press a print")
+
+  // The worker paints a little behind the skin. With no more frames, it catches up.
+  tab.hide()
+  wait(500ms)
+  pixels = Painter().paint(Scene { fingertip, lamp: Lamp(), tone: :honey })
+  scale = tab.bounding_box(css(".finger")).width / F64(pixels_across)
+  for y in 150..600 by 50 {
+    for x in 120..480 by 40 {
+      shown = tab.color_at(css(".finger"), (F64(x) + 0.5) * scale, (F64(y) + 0.5) * scale)
+      expect shown.g == pixels[(y * pixels_across + x) * 4 + 1]
+    }
+  }
+
+  expect saved_heights(tab, 1) == fingertip.skin.heights
+}
