@@ -1,7 +1,7 @@
 import ./skin { Height }
 
 test "ridges are inked and furrows are bare, each just where it was" {
-  zoom = each(1, 3)
+  zoom = each(1, 3, 4)
   heights: List<Height> = List.filled_by(cell_count, cell => {
     if cell % width / 7 % 2 == cell / width / 5 % 2 { 600 } else { -600 }
   })

@@ -1,0 +1,130 @@
+// These start with three different prints on the wall, and tell them apart by their ridges.
+import json
+import test_tabs { BrowserTab, css, wait }
+import ./grid { cell_count, height, index_of, width }
+import ./ink { inked }
+import ./playing { open_toy }
+import ./png { read_png }
+import ./skin { Height }
+
+with test_tabs
+
+// Each number has blocks of its own size. Their heights are uneven, so that rounding would show.
+fn sample(number: Int) -> Print {
+  heights: List<Height> = List.filled_by(cell_count, cell => {
+    is_ridge = cell % width / (5 + 2 * number) % 2 == cell / width / (16 - 3 * number) % 2
+    depth = i16(500 + cell * number % 501)
+    if is_ridge { depth } else { -depth }
+  })
+
+  Print { number, heights }
+}
+
+// The keys are in another order than the numbers.
+const sample_keys = ["b", "c", "a"]
+
+fn open_wall() -> BrowserTab {
+  tab = open_toy()
+  for i, key in sample_keys {
+    tab.store_file("prints/{key}", json.encode(sample(i + 1)).bytes)
+  }
+
+  tab.reload()
+  wait(100ms)
+  tab
+}
+
+fn stored(tab: BrowserTab, number: Int) -> Print? {
+  file = try tab.stored_file("prints/{sample_keys[number - 1]}")
+  json.decode<Print>(file.text())
+}
+
+// Whether a canvas has ink on the print's ridges and none in its furrows, at cells all over the
+// pad.
+fn shows(tab: BrowserTab, canvas: Str, print: Print) -> Bool {
+  box = tab.bounding_box(canvas)
+  (across, down) = (box.width / F64(width), box.height / F64(height))
+  List.filled_by(30, i => (46 + i * 37 % 100, 50 + 4 * i)).all(((x, y)) => {
+    color = tab.color_at(canvas, (F64(x) + 0.1) * across, (F64(y) + 0.1) * down)
+    (color.g < 150) == (print.heights[index_of(x, y)] > 0) and color.a == 255
+  })
+}
+
+fn thumbnail(number: Int) -> Text { css("[aria-label='Print {number}'] canvas") }
+
+fn look_at(tab: BrowserTab, number: Int) {
+  tab.click("Print {number}")
+  wait(100ms)
+}
+
+fn throw_out(tab: BrowserTab, number: Int) {
+  look_at(tab, number)
+  tab.click("Throw away")
+  wait(100ms)
+}
+
+test "each thumbnail has its own print's ridges, as others come and go" {
+  set_time_limit(120s)
+  tab = open_wall()
+  for number in 1..=3 { expect shows(tab, thumbnail(number), sample(number)) }
+  expect not shows(tab, thumbnail(1), sample(2))
+  throw_out(tab, 2)
+  tab.click("Press a print")
+  wait(100ms)
+  for number in [1, 3] { expect shows(tab, thumbnail(number), sample(number)) }
+}
+
+test "a close look and its download have the ridges of the print that was clicked" {
+  set_time_limit(240s)
+  tab = open_wall()
+  for number in [2, 3, 1] {
+    look_at(tab, number)
+    expect shows(tab, css("dialog canvas"), sample(number))
+    tab.click("Download")
+    wait(100ms)
+    file = tab.downloads().last() else panic("nothing was downloaded")
+    picture = read_png(file.body)
+    expect file.name == "wrinkle-print-{number}.png"
+    expect (picture.width, picture.height) == (4 * width, 4 * height)
+    expect picture.pixels == inked(sample(number), 4)
+    tab.click("Close")
+  }
+}
+
+test "Undo brings back every height of the print that it's for, while the skin moves on" {
+  set_time_limit(120s)
+  tab = open_wall()
+  throw_out(tab, 1)
+  throw_out(tab, 2)
+  wait(1s)
+  expect stored(tab, 1) is none and stored(tab, 2) is none
+  expect tab.has_text(css(".toast:last-child"), "You threw print 1 away.")
+  tab.click(css(".toast:last-child button", text: "Undo"))
+  wait(100ms)
+  expect stored(tab, 1) == sample(1) and stored(tab, 2) is none
+  tab.click("Undo")
+  wait(100ms)
+  for number in 1..=3 {
+    expect stored(tab, number) == sample(number) and shows(tab, thumbnail(number), sample(number))
+  }
+}
+
+test "two tabs that press, throw away and undo at once change no other print" {
+  set_time_limit(120s)
+  first = open_wall()
+  second = open_toy()
+  look_at(first, 2)
+  look_at(second, 2)
+  first.click("Throw away")
+  second.press("escape")
+  second.click("Press a print")
+  first.click("Press a print")
+  first.click("Undo")
+  wait(200ms)
+  for tab in [first, second] {
+    expect tab.count(css(".pinned")) == 5
+    for number in 1..=3 {
+      expect stored(tab, number) == sample(number) and shows(tab, thumbnail(number), sample(number))
+    }
+  }
+}
