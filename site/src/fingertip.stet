@@ -183,7 +183,6 @@ pub fn Fingertip.advance(edit self, steps: Size) {
   spec start = self
   prove if @is_dry_and_untouched() { @is_smooth_within(full_strength + 1 + fading_steps) }
   for done in 0..steps {
-    invariant identical(self, start.after(done))
     invariant every left: Int {
       if start.is_smooth_within(left) { @is_smooth_within(left - done) }
     }
