@@ -110,3 +110,14 @@ test "a print that can't be saved stays on the wall, and the page says so" {
   wait(500ms)
   expect numbers(tab) == ["1"] and tab.has_text(role(:alert), "save")
 }
+
+test "pressing again and again at a full wall warns once, and leaves the wall in reach" {
+  set_time_limit(120s)
+  tab = open_toy()
+  for _ in 0..34 { tab.press("p") }
+  expect tab.count(css(".toast"), showing: "The wall is full.") == 1
+  open_print(tab, "Print 24")
+  tab.click("Throw away")
+  tab.click("Press a print")
+  expect numbers(tab).size == 24 and numbers(tab)[0] == "25"
+}
