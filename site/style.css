@@ -242,6 +242,10 @@ dialog h2 { margin: 0; font-size: 1.25rem }
 .help h3 { margin: 0.5rem 0 0; color: var(--duck) }
 .help .shortcuts { display: block; columns: 2; column-gap: 2rem }
 
+/* Notices scroll before they can cover the pad or the wall. The widget's own limit is inline. */
+
+.toasts { max-height: 20dvh !important; overflow: hidden auto; scrollbar-width: thin }
+
 /* Scenery */
 
 .weather { pointer-events: none }

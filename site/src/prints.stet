@@ -24,20 +24,29 @@ pub fn find(key: Str) -> Print? { @saved.all.get(key) }
 fn save_new(print: Print) { @saved.set(Chance.new_key(), print) }
 
 pub fn press() {
+  claim never uses save_new except [take_print]
+
+  if @is_loading { return }
+  if @saved.all.size < most_prints { take_print() } else { warn_of_full_wall() }
+}
+
+fn take_print() {
   // What's saved has every height of the skin.
   claim before save_new(print) {
     last toy.skin() returned skin and print.heights == skin.heights
   }
 
-  if @is_loading { return }
-  if @saved.all.size >= most_prints {
-    toasts.show("The wall is full. Throw a print away to make room.", kind: :warning)
-    return
-  }
-
   print = Print.of(toy.skin(), @saved.all.map((_, other) => other.number) + @thrown_numbers)
   toasts.show("You pressed print {print.number}.", duration: 2s)
   save_new(print)
+}
+
+// Plain warnings would pile up. One with a button goes when its action restarts.
+action warn_of_full_wall() {
+  restart if running
+
+  warning = "The wall is full. Throw a print away to make room."
+  _ = await toasts.show_with_button(warning, "OK", kind: :warning, duration: 5s)
 }
 
 pub action throw_away(key: Text) {
