@@ -108,6 +108,17 @@ test "leaving the window lets go of the skin" {
   expect grips(tab) == 0
 }
 
+test "leaving the window lets go of the lamp" {
+  tab = open_toy()
+  tab.hover(css(".lamp"))
+  tab.pointer_down()
+  point(tab, 40.0, 60.0)
+  tab.hide()
+  tab.show()
+  point(tab, 150.0, 150.0)
+  expect position(tab, ".lamp") == [40.0, 60.0]
+}
+
 test "a dialog that opens over a held grip doesn't leave it holding" {
   tab = open_toy()
   hold(tab, "Pinch")
