@@ -29,22 +29,7 @@ table arrow(key: Str) -> Vec2? {
 
 pub view Stage() {
   var cursor = pad_center
-  var lamp_holder: Int? = none
   live held = toy.finger.hand.grips.filter(grip => grip.holder is not none)
-
-  fn press(event: PointerEvent) {
-    if event.button == 0 and @lamp_holder != event.id { toy.press(event.id, place_of(event)) }
-  }
-
-  fn drag(event: PointerEvent) {
-    if @lamp_holder == event.id { toy.move_lamp(place_of(event)) }
-    toy.drag(event.id, place_of(event))
-  }
-
-  fn release(event: PointerEvent) {
-    if @lamp_holder == event.id { @lamp_holder = none }
-    toy.release(event.id)
-  }
 
   fn hear_key(event: KeyEvent) {
     if arrow(event.key) is some(way) {
@@ -68,10 +53,10 @@ pub view Stage() {
       role="application"
       aria-label="The skin. Arrow keys move, and holding Space grips."
       tabindex="0"
-      on.pointerdown={press(event)}
-      on.pointermove={drag(event)}
-      on.pointerup={release(event)}
-      on.pointercancel={release(event)}
+      on.pointerdown={if event.button == 0 { toy.press(event.id, place_of(event)) }}
+      on.pointermove={toy.drag(event.id, place_of(event))}
+      on.pointerup={toy.release(event.id)}
+      on.pointercancel={toy.release(event.id)}
       on.contextmenu={event.prevent_default()}
       on.keydown={if event.target_is_self { hear_key(event) }}
       on.keyup={if event.key == " " { toy.release(keyboard) }}
@@ -79,13 +64,13 @@ pub view Stage() {
     >
       <circle class="cursor" cx={F64(@cursor.x)} cy={F64(@cursor.y)} r="5"/>
       for i, grip in @held key i { <GripMark grip={grip}/> }
-      <LampHandle on.grab={@lamp_holder = value}/>
+      <LampHandle/>
     </svg>
   </div>
 }
 
 // The stage hears the lamp's drags as they bubble up, since it knows how large a cell is.
-view LampHandle(on.grab: Int) {
+view LampHandle() {
   fn hear_key(event: KeyEvent) {
     way = arrow(event.key) else return
     event.prevent_default()
@@ -98,7 +83,7 @@ view LampHandle(on.grab: Int) {
     role="application"
     aria-label="The lamp. Arrow keys move it."
     tabindex="0"
-    on.pointerdown={if event.button == 0 { on.grab(event.id) }}
+    on.pointerdown={if event.button == 0 { toy.grab_lamp(event.id) }}
     on.pointermove={}
     on.keydown={hear_key(event)}
   >

@@ -19,6 +19,9 @@ pub var tool = Tool.push
 pub var lamp = Lamp()
 pub var tone = Tone.honey
 
+// The pointer that's dragging the lamp, which doesn't touch the skin meanwhile.
+var lamp_holder: Int? = none
+
 pub fn skin() -> Skin { @finger.skin }
 pub fn scene() -> Scene { Scene { fingertip: @finger, lamp: @lamp, tone: @tone } }
 
@@ -39,14 +42,27 @@ pub fn set_thickness(thickness: Thickness) { @finger.thickness = thickness }
 pub fn move_lamp(to: Vec2) { @lamp = Lamp.at(to) }
 pub fn toggle(treatment: Treatment) { @finger.toggle(treatment) }
 
-pub fn press(pointer: Int, at: Vec2) { @finger.hand.press(pointer, @tool, at) }
-pub fn drag(pointer: Int, to: Vec2) { @finger.hand.drag(pointer, to) }
-pub fn release(pointer: Int) { @finger.hand.release(pointer) }
+pub fn grab_lamp(pointer: Int) { @lamp_holder = pointer }
+
+pub fn press(pointer: Int, at: Vec2) {
+  if @lamp_holder != pointer { @finger.hand.press(pointer, @tool, at) }
+}
+
+pub fn drag(pointer: Int, to: Vec2) {
+  if @lamp_holder == pointer { move_lamp(to) }
+  @finger.hand.drag(pointer, to)
+}
+
+pub fn release(pointer: Int) {
+  if @lamp_holder == pointer { @lamp_holder = none }
+  @finger.hand.release(pointer)
+}
 
 // A button or a key that's let go in another window is never reported.
 task let_go_on_leaving {
   loop {
     await Window.wait_for(["blur"])
+    @lamp_holder = none
     @finger.hand.release_all()
   }
 }
