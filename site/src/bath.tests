@@ -1,11 +1,7 @@
-import test_tabs { BrowserTab, css, wait }
-import ./playing { furrows, hold, open_toy, shades }
+import test_tabs { wait }
+import ./playing { furrows, hold, is_on, open_toy, shades, wetness }
 
 with test_tabs
-
-fn wetness(tab: BrowserTab) -> Text { tab.texts(css(".wetness"))[0] }
-
-fn is_on(tab: BrowserTab, button: Str) -> Bool { tab.attribute(button, "aria-pressed") == "true" }
 
 test "the fingertip soaks until it's wrinkled, and dries until it's smooth" {
   set_time_limit(120s)

@@ -1,9 +1,7 @@
 import test_tabs { BrowserTab, css, role, wait }
-import ./playing { hold, open_toy }
+import ./playing { hold, numbers, open_toy }
 
 with test_tabs
-
-fn numbers(tab: BrowserTab) -> List<Text> { tab.texts(css(".pinned")) }
 
 // Whether each cell of a row is inked, in the picture that's open.
 fn inked_along(tab: BrowserTab, y: Int, columns: [Int]) -> List<Bool> {

@@ -1,5 +1,5 @@
 import test_tabs { BrowserTab, css, wait }
-import ./playing { furrows, hold, open_toy, shades }
+import ./playing { furrows, hold, open_toy, reading, shades }
 
 with test_tabs
 
@@ -20,7 +20,7 @@ test "the figures follow the pad as it soaks and dries, and the hand as it squee
   tab = open_toy()
   wait(3500ms)
   expect tab.texts(css(".on-pad")) == ["soft pad, shrunk by 10.0%"]
-  expect tab.texts(css(".reading > *")) == ["Squeezed 10.0%", "Buckling!"]
+  expect reading(tab) == ["Squeezed 10.0%", "Buckling!"]
   (gauge, filled) = (tab.bounding_box(css(".gauge")), tab.bounding_box(css(".gauge > div")))
   limit = tab.bounding_box(css(".gauge > span", text: "buckles past 4.0%"))
   expect (filled.width / gauge.width).is_near(0.5, 0.01)
@@ -29,12 +29,12 @@ test "the figures follow the pad as it soaks and dries, and the hand as it squee
   tab.click("Dry")
   wait(4s)
   expect tab.texts(css(".on-pad")) == ["soft pad"]
-  expect tab.texts(css(".reading > *")) == ["Squeezed 0.0%", "Not buckling"]
+  expect reading(tab) == ["Squeezed 0.0%", "Not buckling"]
   expect levels(tab) == List.filled(121, 22.0)
 
   hold(tab, "Pinch")
   wait(1s)
-  expect tab.texts(css(".reading > *")) == ["Squeezed 30.0%", "Buckling!"]
+  expect reading(tab) == ["Squeezed 30.0%", "Buckling!"]
 }
 
 test "thicker skin has fewer ridges, in the slice and on the finger" {

@@ -16,6 +16,33 @@ pub fn hold(tab: BrowserTab, tool: Str, x: F64 = 96.0, y: F64 = 104.0) {
   tab.pointer_down()
 }
 
+// Puts a finger on the skin, and keeps it there.
+pub fn touch_skin(tab: BrowserTab, finger: Int = 1, x: F64 = 96.0, y: F64 = 104.0) {
+  tab.finger_down(css(".touch"), x, y, finger: finger)
+}
+
+// The fingers on the skin are numbered from 1, so this one is free for the buttons.
+pub const spare_finger = 10
+
+pub fn touch_button(tab: BrowserTab, button: Str, finger: Int = spare_finger) {
+  box = tab.bounding_box(button)
+  tab.finger_down(button, box.width / 2.0, box.height / 2.0, finger: finger)
+}
+
+// Unlike `tab.tap`, this leaves any other fingers where they are.
+pub fn tap(tab: BrowserTab, button: Str) {
+  touch_button(tab, button)
+  tab.finger_up(finger: spare_finger)
+}
+
+pub fn is_on(tab: BrowserTab, button: Str) -> Bool { tab.attribute(button, "aria-pressed") == "true" }
+
+pub fn numbers(tab: BrowserTab) -> List<Text> { tab.texts(css(".pinned")) }
+
+pub fn wetness(tab: BrowserTab) -> Text { tab.texts(css(".wetness"))[0] }
+
+pub fn reading(tab: BrowserTab) -> List<Text> { tab.texts(css(".reading > *")) }
+
 pub type Line = level | upright
 
 // How green the finger's picture is along a line of 48 cells, whose middle is at x and y.

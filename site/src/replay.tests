@@ -6,7 +6,7 @@ import ./chance { Chance }
 import ./fingertip { Fingertip }
 import ./grid { index_of, pad_center }
 import ./lamp { Lamp }
-import ./playing { open_toy }
+import ./playing { grips, numbers, open_toy, reading, spare_finger, touch_button, touch_skin }
 import ./portrait { Painter, Scene, pixels_across }
 import ./print { Print }
 import ./skin { Height }
@@ -91,6 +91,30 @@ test "each print is saved with every height that the skin had when it was presse
     expect heights.any(height => height > 100)
     expect saved_heights(tab, i + 1) == heights
   }
+}
+
+test "a second finger prints a pinch on a dry fingertip, as the skin is when that finger lifts" {
+  set_time_limit(120s)
+  tab = open_toy()
+  tab.click("Dry")
+  wait(3s)
+  tab.click("Pinch")
+  touch_skin(tab)
+
+  // The ridges are still growing while the finger rests on the button.
+  wait(200ms)
+  touch_button(tab, "Press a print")
+  wait(1800ms)
+  expect numbers(tab).is_empty()
+  tab.finger_up(finger: spare_finger)
+  expect numbers(tab) == ["1"]
+
+  // No time has passed, and the test above shows that this key saves the skin as it is.
+  tab.press("p")
+  wait(1s)
+  expect saved_heights(tab, 1) == saved_heights(tab, 2)
+  expect saved_heights(tab, 1).any(height => height > 500)
+  expect grips(tab) == 1 and reading(tab)[0] == "Squeezed 30.0%"
 }
 
 test "the picture is of the same skin as a print that's pressed from it" {
