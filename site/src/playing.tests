@@ -72,3 +72,10 @@ pub fn furrows(shades: [Int]) -> Int {
 }
 
 pub fn grips(tab: BrowserTab) -> Int { tab.count(css(".mark")) }
+
+// The nearest cell to where a shape is drawn. Its transform is "translate(X Y)".
+pub fn position(tab: BrowserTab, shape: Str) -> List<F64> {
+  transform = tab.attribute(css(shape), "transform") else panic("it has no transform")
+  numbers = transform.replace("translate(", "").replace(")", "")
+  numbers.split(' ').list().filter_map(number => number.to_float()?.round())
+}

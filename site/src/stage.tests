@@ -1,14 +1,7 @@
 import test_tabs { BrowserTab, css, role, wait }
-import ./playing { furrows, grips, hold, open_toy, point, shades }
+import ./playing { furrows, grips, hold, open_toy, point, position, shades }
 
 with test_tabs
-
-// The nearest cell to where a shape is drawn. Its transform is "translate(X Y)".
-fn position(tab: BrowserTab, shape: Str) -> List<F64> {
-  transform = tab.attribute(css(shape), "transform") else panic("it has no transform")
-  numbers = transform.replace("translate(", "").replace(")", "")
-  numbers.split(' ').list().filter_map(number => number.to_float()?.round())
-}
 
 test "a pinch makes upright ridges, and dragging turns them" {
   set_time_limit(120s)
