@@ -1,6 +1,7 @@
 // The buttons that soak and dry the fingertip.
 import icons { Icon }
 import ./fingertip { Treatment, soaked }
+import ./tapping { TapButton }
 import ./toy
 
 pub view Bath() {
@@ -19,12 +20,12 @@ pub view Bath() {
 
 // A finished treatment's button isn't really disabled, since it would lose the keyboard's focus.
 view TreatmentButton(treatment: Treatment, children: view()) {
-  <button
+  <TapButton
     class="plain big"
     aria-pressed={toy.finger.treatment == treatment}
     aria-disabled={toy.finger.is_done_with(treatment)}
-    on.click={toy.toggle(treatment)}
+    on.press={toy.toggle(treatment)}
   >
     children()
-  </button>
+  </TapButton>
 }

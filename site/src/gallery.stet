@@ -7,6 +7,7 @@ import ./engine
 import ./grid { height, width }
 import ./print { Print }
 import ./prints
+import ./tapping { TapButton }
 
 pub view Gallery() {
   var open_key: Text? = none
@@ -19,10 +20,10 @@ pub view Gallery() {
   }
 
   <section class="gallery" aria-label="Your prints">
-    <button class="plain big press" disabled={prints.is_loading} on.click={prints.press()}>
+    <TapButton class="plain big press" disabled={prints.is_loading} on.press={prints.press()}>
       <Icon name={icons.stamp}/>
       "Press a print"
-    </button>
+    </TapButton>
     if prints.keys.is_empty() {
       <p class="note">
         "Made a pattern that you like? Press a print of it before you dry it smooth."

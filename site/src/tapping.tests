@@ -1,5 +1,5 @@
 // Fingers on the buttons, while others hold the skin or the lamp.
-import test_tabs { BrowserTab, css, wait }
+import test_tabs { BrowserTab, css, open_blank_tab, wait }
 import ./playing {
   grips, hold, is_on, numbers, open_toy, position, reading, spare_finger, tap, touch_button,
   touch_skin, wetness,
@@ -48,7 +48,7 @@ test "a touch that slides off or is interrupted prints nothing, and a tap, a cli
 }
 
 // In this order, each one changes something.
-const buttons: List<Text> = [
+const buttons = [
   "Pinch", "Twist", "Squeeze", "Push", "Dry", "Soak", "Peach", "Toffee", "Cocoa", "Honey",
   "Press a print",
 ]
@@ -56,7 +56,11 @@ const buttons: List<Text> = [
 data Choices { picked: List<Text>, prints: Int }
 
 fn choices(tab: BrowserTab) -> Choices {
-  Choices { picked: buttons.filter(button => is_on(tab, button)), prints: numbers(tab).size }
+  tone = tab.name_of(css(".tone[aria-pressed=true]"))
+  Choices {
+    picked: tab.texts(css(":not(.tone)[aria-pressed=true]")) + [tone],
+    prints: numbers(tab).size,
+  }
 }
 
 // What else the player is doing meanwhile.
@@ -193,4 +197,34 @@ test "fingers that rest on buttons at the same time each press their own" {
   tab.finger_up(finger: 4)
   wait(100ms)
   expect numbers(tab) == ["2", "1"]
+}
+
+test "on a phone or a tablet, a tap that wobbles neither scrolls nor loosens a grip" {
+  set_time_limit(120s)
+  tab = open_blank_tab()
+  tab.add_touch_screen()
+  (width, height) = each((390, 800), (820, 1180), (1024, 768))
+  tab.resize(width, height)
+  tab.visit("/")
+  tab.set_frame_rate(10)
+
+  // Either finger may be the first to come down.
+  for taps, is_skin_first in [true, false] {
+    if is_skin_first { touch_skin(tab) }
+    touch_button(tab, "Press a print")
+    if not is_skin_first { touch_skin(tab) }
+    tab.finger_move("Press a print", 40.0, 5.0, finger: spare_finger)
+    tab.finger_up(finger: spare_finger)
+    expect numbers(tab).size == taps + 1 and grips(tab) == 1
+    tab.finger_up()
+  }
+}
+
+test "a lone finger that just misses a button still presses it, where the browser allows for that" {
+  tab = open_toy()
+  box = tab.bounding_box("Press a print")
+  tab.finger_down(css("html"), box.x + 30.0, box.y - 3.0)
+  tab.finger_up()
+  wait(100ms)
+  expect numbers(tab) == ["1"]
 }

@@ -1,4 +1,5 @@
 import ./portrait { Tone }
+import ./tapping { TapButton }
 import ./toy
 
 pub view Tones() {
@@ -6,13 +7,13 @@ pub view Tones() {
     <h2>"Color"</h2>
     for tone in Tone.all {
       color = tone.color * 255.0
-      <button
+      <TapButton
         class="plain tone"
         aria-label={tone.label}
         aria-pressed={toy.tone == tone}
         style.background="rgb({color.r} {color.g} {color.b})"
-        on.click={toy.pick_tone(tone)}
-      ></button>
+        on.press={toy.pick_tone(tone)}
+      ></TapButton>
     }
   </section>
 }

@@ -1,5 +1,6 @@
 // The four ways to touch the skin.
 import ./grip { Tool }
+import ./tapping { TapButton }
 import ./toy
 
 pub table label(tool: Tool) -> Str {
@@ -28,10 +29,10 @@ pub view Toolbox() {
   <section class="toolbox">
     <div class="tools" role="group" aria-label="Tool">
       for tool in Tool.all {
-        <button class="plain tool" aria-pressed={toy.tool == tool} on.click={toy.pick_tool(tool)}>
+        <TapButton class="plain tool" aria-pressed={toy.tool == tool} on.press={toy.pick_tool(tool)}>
           <svg viewBox="0 0 32 32" aria-hidden="true"><path d={emblem(tool)}/></svg>
           {label(tool)}
-        </button>
+        </TapButton>
       }
     </div>
     <p class="hint">{hint(toy.tool)}</p>
