@@ -1,5 +1,5 @@
 import test_tabs { BrowserTab, css, wait }
-import ./playing { furrows, hold, open_toy, reading, shades }
+import ./playing { furrows, grips, hold, open_toy, reading, shades, touch_skin }
 
 with test_tabs
 
@@ -78,4 +78,23 @@ test "choosing a color repaints the finger" {
   tab.click("Cocoa")
   wait(200ms)
   expect tab.color_at(css(".finger"), 260.0, 620.0).r < before.r - 60
+}
+
+test "the gauge says over 50% under two, four or eight pinches, and comes back down" {
+  set_time_limit(120s)
+  tab = open_toy()
+  wait(3500ms)
+  tab.click("Pinch")
+  touch_skin(tab)
+  wait(2s)
+  expect reading(tab) == ["Squeezed 40.0%", "Buckling!"]
+  for (first, last) in [(2, 2), (3, 4), (5, 8)] {
+    for finger in first..=last { touch_skin(tab, finger: finger, x: 90.0 + 6.0 * F64(finger)) }
+    wait(500ms)
+    expect grips(tab) == last and reading(tab) == ["Squeezed over 50%", "Buckling!"]
+  }
+
+  for finger in 1..=8 { tab.finger_up(finger: finger) }
+  wait(3s)
+  expect reading(tab) == ["Squeezed 10.0%", "Buckling!"]
 }
