@@ -1,5 +1,9 @@
+import shading { vec2 }
 import test_tabs { BrowserTab, css, wait }
+import ./fingertip { Fingertip }
+import ./grip { Tool }
 import ./playing { furrows, grips, hold, open_toy, reading, shades, touch_skin }
+import ./toolbox { label }
 
 with test_tabs
 
@@ -97,4 +101,33 @@ test "the gauge says over 50% under two, four or eight pinches, and comes back d
   for finger in 1..=8 { tab.finger_up(finger: finger) }
   wait(3s)
   expect reading(tab) == ["Squeezed 10.0%", "Buckling!"]
+}
+
+test "under any number of grips of any tool, the gauge has the figure up to 50%, and none beyond" {
+  set_time_limit(120s)
+  tool = each(Tool.all)
+  tab = open_toy()
+  tab.click("Dry")
+  wait(1500ms)
+  tab.click(label(tool))
+  var fingertip = Fingertip {}, figures = 0
+  for finger in 1..=8 {
+    x = 90 + 3 * finger
+    touch_skin(tab, finger: finger, x: F64(x))
+    fingertip.hand.press(finger, tool, vec2(F32(x), 104))
+
+    // That's long enough for the grip to tighten.
+    wait(400ms)
+    fingertip.advance(12)
+    shown = reading(tab)[0]
+    if fingertip.hardest_squeeze > 0.5 {
+      expect shown == "Squeezed over 50%"
+    } else {
+      figure = shown.replace("Squeezed ", "").replace("%", "").to_float() else panic("no figure")
+      expect figure.is_near(100.0 * F64(fingertip.hardest_squeeze), 0.06)
+      figures += 1
+    }
+  }
+
+  expect 0 < figures < 8
 }
