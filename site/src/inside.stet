@@ -15,6 +15,9 @@ const tallest_drawn = 7.0
 // The gauge is full at this much compression.
 const gauge_end: F32 = 0.2
 
+// Grips add up, to more than any skin could be shortened, so the gauge has no figure past this.
+const greatest_figure: F32 = 0.5
+
 pub view Inside() {
   <section class="inside">
     <h2>"Under the skin"</h2>
@@ -72,12 +75,20 @@ view Slice() {
 
 fn percent(share: F32) -> Text { "{(share * 100.0).to_fixed(1)}%" }
 
+fn squeeze_text(squeeze: F32) -> Text {
+  if squeeze > greatest_figure {
+    "over {(greatest_figure * 100.0).to_fixed(0)}%"
+  } else {
+    percent(squeeze)
+  }
+}
+
 view Gauge() {
   live squeeze = toy.finger.hardest_squeeze
   live is_buckling = @squeeze > buckling_limit
 
   <p class="note reading">
-    <span>"Squeezed {percent(@squeeze)}"</span>
+    <span>"Squeezed {squeeze_text(@squeeze)}"</span>
     if @is_buckling { <strong>"Buckling!"</strong> } else { <span>"Not buckling"</span> }
   </p>
   <div class="bar gauge" class.buckling={@is_buckling}>

@@ -131,3 +131,11 @@ test "under any number of grips of any tool, the gauge has the figure up to 50%,
 
   expect 0 < figures < 8
 }
+
+test squeeze_text {
+  0      => "0.0%"
+  0.499  => "49.9%"
+  0.5    => "50.0%"
+  0.5001 => "over 50%"
+  2.498  => "over 50%"
+}
