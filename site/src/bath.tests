@@ -1,5 +1,5 @@
-import test_tabs { wait }
-import ./playing { furrows, hold, is_on, open_toy, shades, wetness }
+import test_tabs { BrowserTab, becomes_true, wait }
+import ./playing { furrows, hold, is_on, levels, open_toy, reading, shades, wetness }
 
 with test_tabs
 
@@ -58,4 +58,30 @@ test "a fast screen doesn't soak it any faster" {
 
   // That's 30 steps of 0.7%, give or take one.
   expect ["20% soaked", "21% soaked"].has(wetness(tab))
+}
+
+// Dries a soaked fingertip, and stops as soon as the page says this.
+fn dried_to(goal: Str) -> BrowserTab {
+  tab = open_toy()
+  wait(3500ms)
+  tab.click("Dry")
+  wait(1800ms)
+
+  // From here, a frame has at most one step.
+  tab.set_frame_rate(60)
+  expect becomes_true(1s, () => wetness(tab) == goal)
+  tab.click("Dry")
+  tab.set_frame_rate(10)
+  tab
+}
+
+test "skin that's dried to exactly 40% isn't buckling, and goes smooth, but at 41% it buckles" {
+  set_time_limit(120s)
+  tab = dried_to("40% soaked")
+  expect reading(tab) == ["Squeezed 4.0%", "Not buckling"]
+  wait(1700ms)
+  expect wetness(tab) == "40% soaked" and reading(tab) == ["Squeezed 4.0%", "Not buckling"]
+  expect levels(tab) == List.filled(121, 22.0)
+  tab.close()
+  expect reading(dried_to("41% soaked")) == ["Squeezed 4.1%", "Buckling!"]
 }

@@ -38,6 +38,16 @@ test "drying smooths it, and stops" {
   expect fingertip.wetness == 0 and fingertip.treatment == :resting and fingertip.skin.is_smooth()
 }
 
+test "drying that stops at the limit leaves it to go exactly smooth, and a step sooner doesn't" {
+  steps = each(60, 59)
+  var fingertip = Fingertip { ..soaked_fingertip(), treatment: :drying }
+  fingertip.advance(steps)
+  fingertip.toggle(:drying)
+  fingertip.advance(50)
+  expect fingertip.wetness == soaked - 10 * steps
+  expect fingertip.skin.is_smooth() == (steps == 60)
+}
+
 test "pushing makes ridges across the push, ahead of it and not behind" {
   var fingertip = Fingertip {}
   fingertip.hold(:push, [vec2(0, -20)])

@@ -1,17 +1,11 @@
 import shading { vec2 }
-import test_tabs { BrowserTab, css, wait }
+import test_tabs { css, wait }
 import ./fingertip { Fingertip }
 import ./grip { Tool }
-import ./playing { furrows, grips, hold, open_toy, reading, shades, touch_skin }
+import ./playing { furrows, grips, hold, levels, open_toy, reading, shades, touch_skin }
 import ./toolbox { label }
 
 with test_tabs
-
-// How far down the drawing the skin is, at each cell of the slice.
-fn levels(tab: BrowserTab) -> List<F64> {
-  points = tab.attribute(css(".slice .skin"), "points") else panic("the slice has no points")
-  points.split(' ').list().filter_map(point => point.cut(',').1?.to_float())
-}
 
 fn crests(levels: [F64]) -> Int {
   List

@@ -79,3 +79,9 @@ pub fn position(tab: BrowserTab, shape: Str) -> List<F64> {
   numbers = transform.replace("translate(", "").replace(")", "")
   numbers.split(' ').list().filter_map(number => number.to_float()?.round())
 }
+
+// How far down the drawing the skin is, at each cell of the slice.
+pub fn levels(tab: BrowserTab) -> List<F64> {
+  points = tab.attribute(css(".slice .skin"), "points") else panic("the slice has no points")
+  points.split(' ').list().filter_map(point => point.cut(',').1?.to_float())
+}
