@@ -35,7 +35,9 @@ pub fn tap(tab: BrowserTab, button: Str) {
   tab.finger_up(finger: spare_finger)
 }
 
-pub fn is_on(tab: BrowserTab, button: Str) -> Bool { tab.attribute(button, "aria-pressed") == "true" }
+pub fn is_on(tab: BrowserTab, button: Str) -> Bool {
+  tab.attribute(button, "aria-pressed") == "true"
+}
 
 pub fn numbers(tab: BrowserTab) -> List<Text> { tab.texts(css(".pinned")) }
 

@@ -29,7 +29,11 @@ pub view Toolbox() {
   <section class="toolbox">
     <div class="tools" role="group" aria-label="Tool">
       for tool in Tool.all {
-        <TapButton class="plain tool" aria-pressed={toy.tool == tool} on.press={toy.pick_tool(tool)}>
+        <TapButton
+          class="plain tool"
+          aria-pressed={toy.tool == tool}
+          on.press={toy.pick_tool(tool)}
+        >
           <svg viewBox="0 0 32 32" aria-hidden="true"><path d={emblem(tool)}/></svg>
           {label(tool)}
         </TapButton>
