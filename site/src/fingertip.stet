@@ -1,7 +1,7 @@
 // A skin on a pad that shrinks as it soaks, with a hand on it.
 import shading { Vec2 }
 import ./compression { Compression }
-import ./grid { cell_count, padding, width }
+import ./grid { cell_count, index_of, padding, width }
 import ./grip { full_strength }
 import ./hand { Hand }
 import ./skin { Skin, Thickness, has_faded, least_fade, tallest }
@@ -36,8 +36,9 @@ pub fn Fingertip.shrinkage(self) -> F32 { F32(@wetness) * (full_shrinkage / soak
 pub fn Fingertip.load(self) -> List<Compression> {
   claim result.size == cell_count
 
-  // A pad that has shrunk by less than the limit never wrinkles the skin by itself.
-  claim if @wetness < 400 and @hand.grips.is_empty() { result.all(spot => not spot.buckles()) }
+  // By itself, the pad reaches the limit at exactly 40% soaked, and passes it when any wetter.
+  claim if @wetness <= 400 and @hand.grips.is_empty() { result.all(spot => not spot.buckles()) }
+  claim if @wetness > 400 and @hand.grips.is_empty() { result[index_of(96, 104)].buckles() }
 
   // Nothing can wrinkle skin that has no pad under it.
   claim every cell in 0..cell_count { padding[cell] > 0 or not result[cell].buckles() }
@@ -100,6 +101,11 @@ spec fn Fingertip.is_dry_and_untouched(self) -> Bool {
   @wetness == 0 and @treatment != :soaking and not @hand.is_holding()
 }
 
+// Nothing is going to squeeze it past the limit.
+spec fn Fingertip.is_at_ease(self) -> Bool {
+  @wetness <= 400 and @treatment != :soaking and not @hand.is_holding()
+}
+
 spec fn Fingertip.is_dry_within(self, steps: Int) -> Bool {
   @is_dry_and_untouched()
     or (@treatment == :drying and @wetness <= steps * drying_per_step and not @hand.is_holding())
@@ -110,7 +116,7 @@ const fading_steps = tallest / least_fade
 
 // There's time for the last grip to spring back, and then for every wrinkle to fade.
 spec fn Fingertip.is_smooth_within(self, steps: Int) -> Bool {
-  @is_dry_and_untouched()
+  @is_at_ease()
     and @hand.is_off_within(steps - fading_steps)
     and every height in @skin.heights { Int(height).abs() <= max(steps, 0) * least_fade }
 }
@@ -125,6 +131,9 @@ fn Fingertip.step(edit self) {
   claim every cell in 0..cell_count {
     @hardest_squeeze > 0.04 or has_faded(old @skin.heights[cell], @skin.heights[cell])
   }
+
+  // With no grip on the skin, the gauge says that it's buckling just when it's over 40% soaked.
+  claim if @hand.grips.is_empty() { (@hardest_squeeze > 0.04) == (@wetness > 400) }
 
   claim every steps: Int {
     if old @is_smooth_within(steps) { @is_smooth_within(steps - 1) }
@@ -144,6 +153,7 @@ fn Fingertip.step(edit self) {
 fn hardest_of(load: [Compression]) -> F32 {
   claim every spot in load { not (spot.greatest() > result) }
   claim result >= 0.0
+  claim result == 0.0 or any spot in load { spot.greatest() == result }
 
   var hardest: F32 = 0
   for spot in load {
@@ -170,6 +180,9 @@ pub fn Fingertip.advance(edit self, steps: Size) {
   // A dry, untouched fingertip is smooth after a little over three seconds, and stays so.
   claim if old @is_dry_and_untouched() and steps >= 91 { @skin.is_smooth() }
 
+  // So is one that's left at up to 40% soaked.
+  claim if old @is_at_ease() and steps >= 91 { @skin.is_smooth() }
+
   // That's so however the steps are shared out among frames.
   claim every left: Int {
     if old @is_smooth_within(left) { @is_smooth_within(left - steps) }
@@ -181,7 +194,7 @@ pub fn Fingertip.advance(edit self, steps: Size) {
   claim if is_left_to_dry and steps >= 191 { @skin.is_smooth() }
 
   spec start = self
-  prove if @is_dry_and_untouched() { @is_smooth_within(full_strength + 1 + fading_steps) }
+  prove if @is_at_ease() { @is_smooth_within(full_strength + 1 + fading_steps) }
   for done in 0..steps {
     invariant every left: Int {
       if start.is_smooth_within(left) { @is_smooth_within(left - done) }
