@@ -30,7 +30,8 @@ pub data Fingertip {
   hardest_squeeze: F32 = 0,
 }
 
-pub fn Fingertip.shrinkage(self) -> F32 { F32(@wetness) * (full_shrinkage / soaked) }
+// Dividing last makes 40% soaked come out at exactly the buckling limit, and not a hair past it.
+pub fn Fingertip.shrinkage(self) -> F32 { F32(@wetness) * full_shrinkage / soaked }
 
 // How much each cell of the skin is squeezed, by the pad and by the hand together.
 pub fn Fingertip.load(self) -> List<Compression> {
