@@ -119,3 +119,31 @@ test "pressing again and again at a full wall warns once, and leaves the wall in
   tab.click("Press a print")
   expect numbers(tab).size == 24 and numbers(tab)[0] == "25"
 }
+
+fn throw_out(tab: BrowserTab, number: Int) {
+  tab.press_in("Print {number}", "enter")
+  tab.press_in("Throw away", "enter")
+}
+
+// Each one's words, without its buttons.
+fn warnings(tab: BrowserTab) -> List<Text> {
+  tab.texts(css(".toast[data-kind=warning]")).map(text => text.replace(" OK ×", ""))
+}
+
+test "after Undo takes the wall to 25, the warning counts down to where a print fits" {
+  set_time_limit(120s)
+  tab = open_toy()
+  for _ in 0..24 { tab.press("p") }
+  throw_out(tab, 3)
+  tab.press("p")
+  tab.click("Undo")
+  expect numbers(tab).size == 25
+  tab.click("Press a print")
+  expect warnings(tab) == ["The wall is full. Throw 2 prints away to make room."]
+  throw_out(tab, 4)
+  tab.click("Press a print")
+  expect warnings(tab) == ["The wall is full. Throw a print away to make room."]
+  throw_out(tab, 5)
+  tab.click("Press a print")
+  expect numbers(tab).size == 24 and numbers(tab)[0] == "26"
+}
