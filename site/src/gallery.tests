@@ -127,7 +127,7 @@ fn throw_out(tab: BrowserTab, number: Int) {
 
 // Each one's words, without its buttons.
 fn warnings(tab: BrowserTab) -> List<Text> {
-  tab.texts(css(".toast[data-kind=warning]")).map(text => text.replace(" OK ×", ""))
+  tab.texts(css(".toast[data-kind=warning]")).map(text => copy text.cut_text(" OK").0)
 }
 
 test "after Undo takes the wall to 25, the warning counts down to where a print fits" {
@@ -146,4 +146,32 @@ test "after Undo takes the wall to 25, the warning counts down to where a print 
   throw_out(tab, 5)
   tab.click("Press a print")
   expect numbers(tab).size == 24 and numbers(tab)[0] == "26"
+}
+
+test "however far Undo overfills the wall, the warning asks for just as many as have to go" {
+  set_time_limit(120s)
+  extra = each(0, 1, 4)
+  tab = open_toy()
+  for _ in 0..24 { tab.press("p") }
+  wait(2500ms)
+  for number in 1..=extra { throw_out(tab, number) }
+  for _ in 0..extra { tab.press("p") }
+  for _ in 0..extra {
+    tab.press_in(css(".toast:last-child button", text: "Undo"), "enter")
+  }
+
+  expect numbers(tab).size == 24 + extra
+
+  // The wall refuses a print each time, until the last that it asked for has gone.
+  for left in reverse 1..=extra + 1 {
+    before = numbers(tab)
+    tab.press("p")
+    wanted = if left == 1 { "a print" } else { "{left} prints" }
+    expect warnings(tab) == ["The wall is full. Throw {wanted} away to make room."]
+    expect numbers(tab) == before
+    throw_out(tab, left)
+  }
+
+  tab.press("p")
+  expect numbers(tab).size == 24 and numbers(tab)[0] == "{25 + extra}"
 }
