@@ -27,7 +27,10 @@ pub fn press() {
   claim never uses save_new except [take_print]
 
   if @is_loading { return }
-  if @saved.all.size < most_prints { take_print() } else { warn_of_full_wall() }
+
+  // Undo, or another tab, can take the wall past its limit.
+  must_go = @saved.all.size + 1 - most_prints
+  if must_go > 0 { warn_of_full_wall(must_go) } else { take_print() }
 }
 
 fn take_print() {
@@ -42,10 +45,11 @@ fn take_print() {
 }
 
 // Plain warnings would pile up. One with a button goes when its action restarts.
-action warn_of_full_wall() {
+action warn_of_full_wall(must_go: Int) {
   restart if running
 
-  warning = "The wall is full. Throw a print away to make room."
+  wanted = if must_go == 1 { "a print" } else { "{must_go} prints" }
+  warning = "The wall is full. Throw {wanted} away to make room."
   _ = await toasts.show_with_button(warning, "OK", kind: :warning, duration: 5s)
 }
 
