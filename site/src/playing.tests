@@ -1,5 +1,20 @@
 // Steps and questions that the page's tests share. Places are in cells.
 import test_tabs { BrowserTab, css, open_tab, wait }
+import ./chance { Chance }
+
+pub const seed: u16 = 2027
+
+// Prints are saved under "1", "2" and so on.
+pub shared type ChosenChance { pub keys: Int = 0 }
+
+pub ChosenChance is Chance {
+  fn first_seed(self) -> u16 { seed }
+
+  fn new_key(edit self) -> Text {
+    @keys += 1
+    "{@keys}"
+  }
+}
 
 // At ten frames a second the skin still takes all of its steps, and there's less to paint.
 pub fn open_toy() -> BrowserTab {

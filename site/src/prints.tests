@@ -3,7 +3,7 @@ import json
 import test_tabs { BrowserTab, css, wait }
 import ./grid { cell_count, height, index_of, width }
 import ./ink { inked }
-import ./playing { open_toy }
+import ./playing { ChosenChance, numbers, open_toy }
 import ./png { read_png }
 import ./skin { Height }
 
@@ -128,3 +128,45 @@ test "two tabs that press, throw away and undo at once change no other print" {
     }
   }
 }
+
+fn troubles(tab: BrowserTab) -> List<Text> { tab.texts(css(".trouble p")) }
+
+// Each of these is flat but for one cell, which keeps a wall of them quick to test.
+fn speck(number: Int) -> Print {
+  Print {
+    number,
+    heights: List.filled_by(cell_count, cell => if cell == number { 1000 } else { 0 }),
+  }
+}
+
+test "prints that can't be read are counted, take no place, and stay until they're forgotten"
+    with Chance = ChosenChance {} {
+  set_time_limit(240s)
+  tab = open_toy()
+  for number in 1..=23 {
+    tab.store_file("prints/old-{number}", json.encode(speck(number)).bytes)
+  }
+
+  tab.store_file("prints/short", `{"number":24,"heights":[1,2,3]}`.bytes)
+  tab.store_file("prints/other", "a shopping list".bytes)
+  tab.reload()
+  expect numbers(tab).size == 23 and troubles(tab) == ["2 saved prints can't be read."]
+  tab.click("Press a print")
+  wait(100ms)
+  tab.reload()
+  expect numbers(tab).size == 24 and troubles(tab) == ["2 saved prints can't be read."]
+  newest = saved_text(tab, "1")
+
+  tab.click("Forget them")
+  expect troubles(tab).is_empty() and not tab.is_visible("Undo")
+  wait(100ms)
+  tab.reload()
+  expect numbers(tab).size == 24 and troubles(tab).is_empty()
+  for number in 1..=23 {
+    expect saved_text(tab, "old-{number}") == json.encode(speck(number))
+  }
+
+  expect newest is not none and saved_text(tab, "1") == newest
+}
+
+fn saved_text(tab: BrowserTab, key: Str) -> Text? { tab.stored_file("prints/{key}")?.text() }

@@ -6,23 +6,10 @@ import ./chance { Chance }
 import ./fingertip { Fingertip }
 import ./grid { index_of, pad_center }
 import ./lamp { Lamp }
-import ./playing { grips, numbers, open_toy, reading, spare_finger, touch_button, touch_skin }
+import ./playing { ChosenChance, grips, numbers, open_toy, reading, seed, spare_finger, touch_button, touch_skin }
 import ./portrait { Painter, Scene, pixels_across }
 import ./print { Print }
 import ./skin { Height }
-
-const seed: u16 = 2027
-
-shared type ChosenChance { keys: Int = 0 }
-
-ChosenChance is Chance {
-  fn first_seed(self) -> u16 { seed }
-
-  fn new_key(edit self) -> Text {
-    @keys += 1
-    "{@keys}"
-  }
-}
 
 with test_tabs, Chance = ChosenChance {}
 
