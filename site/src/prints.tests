@@ -170,3 +170,80 @@ test "prints that can't be read are counted, take no place, and stay until they'
 }
 
 fn saved_text(tab: BrowserTab, key: Str) -> Text? { tab.stored_file("prints/{key}")?.text() }
+
+// Each way in which what's saved can fail to be a print.
+type Damage =
+  | empty
+  | not_text
+  | cut_short
+  | not_a_record
+  | no_number
+  | too_few
+  | too_many
+  | too_tall
+
+fn Damage.bytes(self) -> List<u8> {
+  whole = json.encode(speck(7))
+  match self {
+    :empty => []
+    :not_text => [0xff, 0xfe, 0, 0x80]
+    :cut_short => copy whole.bytes[..whole.size - 1]
+    :not_a_record => copy "null".bytes
+    :no_number => whole.replace("number", "name").into_bytes()
+    :too_few => whole.replace("[0,", "[").into_bytes()
+    :too_many => whole.replace("[0,", "[0,0,").into_bytes()
+    :too_tall => whole.replace("1000", "1001").into_bytes()
+  }
+}
+
+test "whatever is saved is on the wall or counted, and forgetting removes only what's counted" {
+  set_time_limit(240s)
+  tab = open_wall()
+  expect troubles(tab).is_empty()
+  for i, damage in Damage.all {
+    tab.store_file("prints/{damage.name}", damage.bytes())
+    wait(100ms)
+    counted = if i == 0 { "1 saved print" } else { "{i + 1} saved prints" }
+    expect troubles(tab) == ["{counted} can't be read."] and numbers(tab) == ["3", "2", "1"]
+    expect tab.texts(css(".trouble button")) == [if i == 0 { "Forget it" } else { "Forget them" }]
+  }
+
+  // Nothing else that a player does to the wall touches them.
+  tab.click("Press a print")
+  throw_out(tab, 4)
+  tab.click("Undo")
+  wait(100ms)
+  tab.reload()
+  for damage in Damage.all {
+    expect tab.stored_file("prints/{damage.name}")?.body == damage.bytes()
+  }
+
+  tab.click("Forget them")
+  wait(100ms)
+  expect troubles(tab).is_empty() and numbers(tab) == ["4", "3", "2", "1"]
+  for damage in Damage.all { expect saved_text(tab, damage.name) is none }
+  for number in 1..=3 { expect stored(tab, number) == sample(number) }
+}
+
+test "forgetting spares a print that has been mended, or that another tab is pressing or bringing back" {
+  set_time_limit(120s)
+  first = open_wall()
+  first.store_file("prints/b", Damage.cut_short.bytes())
+  first.store_file("prints/d", Damage.empty.bytes())
+  second = open_toy()
+  wait(100ms)
+  for tab in [first, second] {
+    expect troubles(tab) == ["2 saved prints can't be read."] and numbers(tab) == ["3", "2"]
+  }
+
+  second.store_file("prints/b", json.encode(sample(1)).bytes)
+  throw_out(second, 2)
+  second.click("Press a print")
+  first.click("Forget it")
+  second.click("Undo")
+  wait(200ms)
+  for tab in [first, second] {
+    expect troubles(tab).is_empty() and numbers(tab) == ["4", "3", "2", "1"]
+    for number in 1..=3 { expect stored(tab, number) == sample(number) }
+  }
+}
