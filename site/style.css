@@ -204,6 +204,10 @@
 .big.press { flex: none; background: var(--duck); color: var(--deep) }
 .big.press:hover { background: #ffe07a }
 
+.trouble { display: flex; align-items: center; justify-content: space-between; gap: 0.5rem }
+.trouble p { color: var(--duck); font-size: 0.9rem; line-height: 1.35 }
+.trouble button { flex: none }
+
 .wall {
   display: grid;
   grid-template-columns: repeat(auto-fill, minmax(4.4rem, 1fr));

@@ -24,6 +24,7 @@ pub view Gallery() {
       <Icon name={icons.stamp}/>
       "Press a print"
     </TapButton>
+    <Troubles/>
     if prints.keys.is_empty() {
       <p class="note">
         "Made a pattern that you like? Press a print of it before you dry it smooth."
@@ -43,6 +44,23 @@ pub view Gallery() {
   </section>
   if @open_key is some(key) and prints.find(key) is some(print) {
     <CloseLook print={print} on.close={@open_key = none} on.throw_away={prints.throw_away(key)}/>
+  }
+}
+
+// Why the wall may not have all the prints that were pressed.
+view Troubles() {
+  if prints.is_storage_refused {
+    <div class="trouble" role="status">
+      <p>"This browser can't keep prints. Download any that you want to keep."</p>
+    </div>
+  }
+  if prints.unreadable_count > 0 {
+    <div class="trouble" role="status">
+      <p>"{prints.unreadable_count.with_noun("saved print", "saved prints")} can't be read."</p>
+      <button class="small" on.click={prints.forget_unreadable()}>
+        if prints.unreadable_count == 1 { "Forget it" } else { "Forget them" }
+      </button>
+    </div>
   }
 }
 

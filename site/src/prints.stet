@@ -14,6 +14,8 @@ live saved = storage.records<Print>("prints")
 var thrown_numbers = List<Int>()
 
 pub live is_loading = @saved.is_loading
+pub live is_storage_refused = @saved.is_unavailable
+pub live unreadable_count = @saved.unreadable.size
 
 // The newest is first. Two tabs can give out the same number, so the key settles a tie.
 pub live keys = @saved.all.keys().sorted_by(key => (@saved.all[key].number, key[..])).reversed()
@@ -62,4 +64,8 @@ pub action throw_away(key: Text) {
   if await toasts.show_with_button("You threw print {print.number} away.", "Undo") {
     @saved.set(key, print)
   }
+}
+
+pub fn forget_unreadable() {
+  for key in copy @saved.unreadable { @saved.remove(key) }
 }
