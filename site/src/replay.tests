@@ -6,7 +6,9 @@ import ./chance { Chance }
 import ./fingertip { Fingertip }
 import ./grid { index_of, pad_center }
 import ./lamp { Lamp }
-import ./playing { ChosenChance, grips, numbers, open_toy, reading, seed, spare_finger, touch_button, touch_skin }
+import ./playing {
+  ChosenChance, grips, numbers, open_toy, reading, seed, spare_finger, touch_button, touch_skin,
+}
 import ./portrait { Painter, Scene, pixels_across }
 import ./print { Print }
 import ./skin { Height }
