@@ -228,3 +228,12 @@ test "a lone finger that just misses a button still presses it, where the browse
   wait(100ms)
   expect numbers(tab) == ["1"]
 }
+
+test "a click on a button that a finger is resting on doesn't make that finger's tap count twice" {
+  tab = open_toy()
+  touch_button(tab, "Press a print")
+  tab.click("Press a print")
+  tab.finger_up(finger: spare_finger)
+  wait(100ms)
+  expect numbers(tab) == ["2", "1"]
+}
