@@ -237,3 +237,27 @@ test "a click on a button that a finger is resting on doesn't make that finger's
   wait(100ms)
   expect numbers(tab) == ["2", "1"]
 }
+
+type Aside = click | enter | shortcut | other_finger
+
+test "however else a button is pressed in the middle of a tap, each press counts once" {
+  set_time_limit(120s)
+  tab = open_toy()
+  for done, aside in Aside.all {
+    touch_button(tab, "Press a print")
+    match aside {
+      :click => tab.click("Press a print")
+      :enter => tab.press_in("Press a print", "enter")
+      :shortcut => tab.press("p")
+      :other_finger => {
+        touch_button(tab, "Press a print", finger: 1)
+        tab.finger_up()
+      }
+    }
+
+    expect numbers(tab).size == 2 * done + 1
+    tab.finger_up(finger: spare_finger)
+    wait(100ms)
+    expect numbers(tab).size == 2 * done + 2
+  }
+}
