@@ -5,11 +5,14 @@ import browser
 pub view TapButton(children: view(), on.press, ...button) {
   // The fingers that came down on the button, and haven't lifted.
   var fingers = List<Int>()
-  var is_latest_a_finger = false
+
+  // A lone finger's click would press the button again, or whatever had appeared in its place. A
+  // pen keeps its click, and so does a finger that the browser has steered here from close by.
+  var cancels_click = false
 
   fn land(event: PointerEvent) {
-    @is_latest_a_finger = event.touch and is_over_button(event)
-    if @is_latest_a_finger { @fingers.push(event.id) }
+    if event.touch and is_over_button(event) { @fingers.push(event.id) }
+    @cancels_click = not @fingers.is_empty()
   }
 
   fn lift(event: PointerEvent) {
@@ -32,8 +35,7 @@ pub view TapButton(children: view(), on.press, ...button) {
     on.pointerdown={land(event)}
     on.pointerup={lift(event)}
     on.pointercancel={forget(event.id)}
-    // A lone finger's click would press the button again, or whatever had appeared in its place.
-    on.touchend={if @is_latest_a_finger { event.prevent_default() }}
+    on.touchend={if @cancels_click { event.prevent_default() }}
     on.click={on.press()}
     ...
   >
