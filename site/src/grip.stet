@@ -3,18 +3,24 @@ import shading { Vec2, saturate, smoothstep, vec2 }
 
 pub type Tool = push | pinch | twist | squeeze
 
+// A smaller grip makes Big's movement with every length divided by `reduction`. No skin that's
+// further than `reach` from its center is squeezed.
+pub table GripSize | label: Str | reduction: F32 | reach: F32 {
+  small            | "Small"    | 3              | 40
+  medium           | "Medium"   | 2              | 60
+  big              | "Big"      | 1              | 112
+}
+
 // A grip tightens while it's held. Once it's let go, it loses one of these in each step.
 pub const full_strength = 40
 pub type Strength = Int where 0 <= it <= full_strength
 
-// A push that goes further than this slips along the skin.
+// A Big push that goes further than this slips along the skin.
 const longest_pull: F32 = 20
-
-// Nothing further than this from a grip's center is moved.
-pub const reach: F32 = 110
 
 pub data Grip {
   tool: Tool,
+  size: GripSize = :big,
   center: Vec2,
   // From the center to the pointer.
   pull: Vec2 = vec2(0, 0),
@@ -29,7 +35,7 @@ pub fn Grip.drag_to(edit self, pointer: Vec2) {
   pull = pointer - @center
   match @tool {
     :push => {
-      @pull = limited(pull, longest_pull)
+      @pull = limited(pull, longest_pull / @size.reduction)
       @center = pointer - @pull
     }
     :pinch => @pull = pull
@@ -52,12 +58,12 @@ pub fn Grip.tightness(self) -> F32 { smoothstep(0, full_strength, F32(@strength)
 // How far the skin at a point is moved when the grip is at its tightest.
 pub inline fn Grip.movement_at(self, at: Vec2) -> Vec2 {
   offset = at - @center
-  distance = offset.length()
+  distance = offset.length() * @size.reduction
   match @tool {
     :push => @pull * hill(distance / 96.0) - offset * (0.14 * hill(distance / 44.0))
     :pinch => @axis() * (-0.3 * offset.dot(@axis()) * plateau(distance / 84.0))
     :twist => twisted(offset, distance / 92.0, @turn)
-    :squeeze => offset * (-0.17 * plateau(distance * distance / (reach * reach)))
+    :squeeze => offset * (-0.17 * plateau(distance * distance / (110.0 * 110.0)))
   }
 }
 

@@ -1,7 +1,7 @@
 // All the touches on the skin, including those that have been let go and are still springing back.
 import shading { Vec2, vec2 }
 import ./grid { cell_count, height, index_of, width }
-import ./grip { Grip, Tool, full_strength, reach }
+import ./grip { Grip, GripSize, Tool, full_strength }
 
 // Each grip takes time to work out, so this limits how far a flurry of taps can slow the page.
 const most_grips = 8
@@ -18,14 +18,14 @@ pub fn Hand.is_holding(self) -> Bool { @grips.any(grip => grip.holder is not non
 
 // If there's no room, the oldest grip that's been let go makes way. If they're all held, the new
 // touch is ignored.
-pub fn Hand.press(edit self, pointer: Int, tool: Tool, at: Vec2) {
+pub fn Hand.press(edit self, pointer: Int, tool: Tool, at: Vec2, size: GripSize = :big) {
   @release(pointer)
   if @grips.size >= most_grips {
     oldest = @grips.find_where(grip => grip.holder is none) else return
     _ = @grips.remove(oldest)
   }
 
-  @grips.push(Grip { tool, center: at, strength: first_strength, holder: pointer })
+  @grips.push(Grip { tool, size, center: at, strength: first_strength, holder: pointer })
 }
 
 pub fn Hand.drag(edit self, pointer: Int, to: Vec2) {
@@ -82,8 +82,8 @@ pub fn Hand.movement(self) -> List<Vec2> {
   var moved = List.filled(cell_count, vec2(0, 0))
   for grip in @grips {
     tightness = grip.tightness()
-    (top, bottom) = span(grip.center.y, height)
-    (left, right) = span(grip.center.x, width)
+    (top, bottom) = span(grip.center.y, grip.size.reach, height)
+    (left, right) = span(grip.center.x, grip.size.reach, width)
     for y in top..bottom {
       for x in left..right {
         moved[index_of(x, y)] += grip.movement_at(vec2(F32(x), F32(y))) * tightness
@@ -95,6 +95,6 @@ pub fn Hand.movement(self) -> List<Vec2> {
 }
 
 // The rows or columns that are within reach of a grip.
-fn span(center: F32, size: Size) -> (Int, Int) {
+fn span(center: F32, reach: F32, size: Size) -> (Int, Int) {
   ((center - reach).to_int_clamped(0, size), (center + reach + 1.0).to_int_clamped(0, size))
 }

@@ -40,9 +40,12 @@ test "a squeeze closes from all sides, and follows the pointer" {
 }
 
 test "no grip moves skin that's beyond its reach" {
+  size = each(GripSize.all)
   for tool in Tool.all {
-    grip = Grip { tool, center: vec2(0, 0), pull: vec2(20, 0), holder: 1 }
-    expect grip.movement_at(vec2(reach, 0)).length() == 0.0
+    grip = Grip { tool, size, center: vec2(0, 0), pull: vec2(20, 0), holder: 1 }
+
+    // A cell is squeezed when its neighbors move, so the movement has to end sooner.
+    expect grip.movement_at(vec2(size.reach - 2.0, 0)).length() == 0.0
   }
 }
 

@@ -56,6 +56,16 @@ pub fn measured_spacing(heights: [Height]) -> F32 {
 // The greatest height or depth.
 pub fn peak(heights: [Height]) -> Int { heights.map(height => Int(height).abs()).max() else 0 }
 
+// How far it is from a point to the furthest cell that isn't flat.
+pub fn wrinkled_radius(heights: [Height], center: Vec2) -> F32 {
+  var radius: F32 = 0
+  for cell, height in heights {
+    if height != 0 { radius = max(radius, (place_of(cell) - center).length()) }
+  }
+
+  radius
+}
+
 test "straight ridges measure as far apart as they are, whichever way they run" {
   gap = each(F32(9), 15, 21)
   way = direction(each(F32(0), 20, 45, 90, 135).to_radians())

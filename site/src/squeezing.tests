@@ -3,7 +3,7 @@
 import shading { Vec2, direction, vec2 }
 import ./fingertip { Fingertip, Wetness }
 import ./grid { cell_count, pad_center, padding, place_of }
-import ./grip { Grip, Strength, Tool }
+import ./grip { Grip, GripSize, Strength, Tool }
 import ./hand { Hand }
 
 fn moved_at(grips: [Grip], at: Vec2) -> Vec2 {
@@ -28,13 +28,22 @@ fn modeled_squeeze(fingertip: Fingertip, cell: Int) -> F32 {
 // Trying whole degrees, the model can fall this far short under three grips.
 const slack: F32 = 0.0005
 
-data Touch { tool: Tool, at: (i8, i8), dragged: (i8, i8), strength: Strength, is_held: Bool }
+data Touch {
+  tool: Tool,
+  size: GripSize,
+  at: (i8, i8),
+  dragged: (i8, i8),
+  strength: Strength,
+  is_held: Bool,
+}
+
 type Touches = List<Touch> where it.size <= 3
 
 fn Touch.grip(self) -> Grip {
   center = pad_center + vec2(F32(@at.0), F32(@at.1))
   var grip = Grip {
     tool: @tool,
+    size: @size,
     center,
     strength: @strength,
     holder: if @is_held { 1 } else { none },
@@ -50,6 +59,21 @@ test "the load is what the pad and the grips add up to" (wetness: Wetness, touch
   load = fingertip.load()
   for cell in 0..cell_count by 37 {
     expect load[cell].greatest().is_near(modeled_squeeze(fingertip, cell), slack)
+  }
+}
+
+test "beyond its reach, a grip adds nothing to the load" (
+  wetness: Wetness,
+  others: Touches,
+  touch: Touch,
+) {
+  set_time_limit(120s)
+  var fingertip = Fingertip { wetness, hand: Hand { grips: others.map(other => other.grip()) } }
+  (before, grip) = (fingertip.load(), touch.grip())
+  fingertip.hand.grips.push(grip)
+  reach = [F32(40), 60, 112][Int(grip.size)]
+  for cell, compression in fingertip.load() {
+    if (place_of(cell) - grip.center).length() > reach { expect compression == before[cell] }
   }
 }
 
