@@ -93,6 +93,7 @@
   pointer-events: none;
 }
 
+.mark .ring { stroke-width: 0.8; opacity: 0.6 }
 .touch:not(:focus-visible) .cursor { display: none }
 .lamp { cursor: move; outline: none; filter: drop-shadow(0 0 1.5px #7a4a00) }
 .lamp .reach { fill: transparent }
@@ -117,8 +118,8 @@
   transition: background 0.15s;
 }
 
-.tool:hover { background: #ffffff28 }
-.tool[aria-pressed="true"] { background: var(--foam); color: var(--deep) }
+:is(.tool, .option):hover { background: #ffffff28 }
+:is(.tool, .option)[aria-pressed="true"] { background: var(--foam); color: var(--deep) }
 
 .tool svg {
   width: 2.4rem;
@@ -128,6 +129,23 @@
   stroke-width: 2.2;
   stroke-linecap: round;
   stroke-linejoin: round;
+}
+
+.options { display: flex; flex-wrap: wrap; gap: 0.5rem }
+.options > div { display: flex; flex: auto; gap: inherit }
+
+.option {
+  display: flex;
+  flex: auto;
+  align-items: center;
+  justify-content: center;
+  gap: 0.4rem;
+  min-height: 2.75rem;
+  padding: 0 0.3rem;
+  border-radius: var(--radius);
+  background: #ffffff14;
+  font-weight: 700;
+  transition: background 0.15s;
 }
 
 /* Soaking and drying */

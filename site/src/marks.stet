@@ -1,4 +1,4 @@
-// Arrows that show what a grip is doing to the skin.
+// Arrows that show what a grip is doing to the skin, and a ring for how far a smaller one reaches.
 import shading { Vec2, mix }
 import ./grip { Grip }
 
@@ -6,13 +6,14 @@ fn degrees_of(way: Vec2) -> F32 { way.y.atan2(way.x).to_degrees() }
 
 pub view GripMark(grip: Grip) {
   <g class="mark" transform="translate({grip.center.x} {grip.center.y})">
+    if grip.size != :big { <circle class="ring" r={F64(grip.size.reach)}/> }
     match grip.tool {
       :push => <circle cx={F64(grip.pull.x)} cy={F64(grip.pull.y)} r="7"/>
       :pinch => {
         for side in [0, 180] {
           <InwardArrow
             degrees={degrees_of(grip.axis()) + F32(side)}
-            distance={mix(68, 50, grip.tightness())}
+            distance={mix(68, 50, grip.tightness()) / grip.size.reduction}
           />
         }
       }
@@ -28,7 +29,10 @@ pub view GripMark(grip: Grip) {
       }
       :squeeze => {
         for side in 0..8 {
-          <InwardArrow degrees={F32(side) * 45.0} distance={mix(78, 62, grip.tightness())}/>
+          <InwardArrow
+            degrees={F32(side) * 45.0}
+            distance={mix(78, 62, grip.tightness()) / grip.size.reduction}
+          />
         }
       }
     }

@@ -23,6 +23,14 @@ pub fn open_toy() -> BrowserTab {
   tab
 }
 
+// It's 0% soaked, and smooth.
+pub fn open_dry_toy() -> BrowserTab {
+  tab = open_toy()
+  tab.click("Dry")
+  wait(1600ms)
+  tab
+}
+
 pub fn point(tab: BrowserTab, x: F64, y: F64) { tab.point_at(css(".touch"), x, y) }
 
 pub fn hold(tab: BrowserTab, tool: Str, x: F64 = 96.0, y: F64 = 104.0) {

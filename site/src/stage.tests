@@ -1,5 +1,5 @@
 import test_tabs { BrowserTab, css, role, wait }
-import ./playing { furrows, grips, hold, open_toy, point, position, shades }
+import ./playing { furrows, grips, hold, open_dry_toy, open_toy, point, position, reading, shades }
 
 with test_tabs
 
@@ -196,4 +196,34 @@ test "fingers that lift one at a time each let go of their own grip" {
   expect position(tab, ".mark") == [130.0, 104.0]
   tab.finger_up(finger: 2)
   expect grips(tab) == 0
+}
+
+test "a Small or a Medium grip has a ring while it's held, and keeps the size that it began with" {
+  set_time_limit(120s)
+  tab = open_toy()
+  expect tab.texts(css(".sizes [aria-pressed=true]")) == ["Big"]
+  for (size, next, reach) in [("Small", "Medium", "40"), ("Medium", "Big", "60")] {
+    tab.click(size)
+    hold(tab, "Pinch")
+    tab.press_in(next, "enter")
+    expect tab.texts(css(".sizes [aria-pressed=true]")) == [next]
+    expect tab.attribute(css(".ring"), "r") == reach and position(tab, ".mark") == [96.0, 104.0]
+    tab.pointer_up()
+    expect tab.count(css(".ring")) == 0
+  }
+
+  hold(tab, "Pinch")
+  expect grips(tab) == 1 and tab.count(css(".ring")) == 0
+}
+
+test "on a dry fingertip, the gauge reads the same at every size" {
+  set_time_limit(120s)
+  tab = open_dry_toy()
+  tab.click(each("Small", "Medium", "Big"))
+  for (tool, figure) in [("Pinch", "Squeezed 30.0%"), ("Squeeze", "Squeezed 17.0%")] {
+    hold(tab, tool)
+    wait(1500ms)
+    expect reading(tab) == [figure, "Buckling!"]
+    tab.pointer_up()
+  }
 }

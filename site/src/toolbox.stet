@@ -1,5 +1,5 @@
-// The four ways to touch the skin.
-import ./grip { Tool }
+// The four ways to touch the skin, and their sizes.
+import ./grip { GripSize, Tool }
 import ./tapping { TapButton }
 import ./toy
 
@@ -40,5 +40,20 @@ pub view Toolbox() {
       }
     </div>
     <p class="hint">{hint(toy.tool)}</p>
+    <div class="options"><Sizes/></div>
   </section>
+}
+
+view Sizes() {
+  <div class="sizes" role="group" aria-label="Size">
+    for size in GripSize.all {
+      <TapButton
+        class="plain option"
+        aria-pressed={toy.size == size}
+        on.press={toy.pick_size(size)}
+      >
+        {size.label}
+      </TapButton>
+    }
+  </div>
 }

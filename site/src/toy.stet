@@ -3,7 +3,7 @@ import shading { Vec2 }
 import ./chance { Chance }
 import ./engine
 import ./fingertip { Fingertip, Treatment, steps_per_second }
-import ./grip { Tool }
+import ./grip { GripSize, Tool }
 import ./lamp { Lamp }
 import ./portrait { Scene, Tone }
 import ./skin { Skin, Thickness }
@@ -16,6 +16,7 @@ const most_steps_per_frame = 3
 // It starts in the bath and nearly ready to buckle, so the first wrinkles come at once.
 pub var finger = Fingertip { wetness: 380, treatment: :soaking, seed: Chance.first_seed() }
 pub var tool = Tool.push
+pub var size = GripSize.big
 pub var lamp = Lamp()
 pub var tone = Tone.honey
 
@@ -37,6 +38,7 @@ task run_skin {
 }
 
 pub fn pick_tool(tool: Tool) { @tool = tool }
+pub fn pick_size(size: GripSize) { @size = size }
 pub fn pick_tone(tone: Tone) { @tone = tone }
 pub fn set_thickness(thickness: Thickness) { @finger.thickness = thickness }
 pub fn move_lamp(to: Vec2) { @lamp = Lamp.at(to) }
@@ -45,7 +47,7 @@ pub fn toggle(treatment: Treatment) { @finger.toggle(treatment) }
 pub fn grab_lamp(pointer: Int) { @lamp_holder = pointer }
 
 pub fn press(pointer: Int, at: Vec2) {
-  if @lamp_holder != pointer { @finger.hand.press(pointer, @tool, at) }
+  if @lamp_holder != pointer { @finger.hand.press(pointer, @tool, at, size: @size) }
 }
 
 pub fn drag(pointer: Int, to: Vec2) {
