@@ -35,7 +35,15 @@ fn padding_at(at: Vec2) -> u8 {
   u8((255.0 * inside * (2.0 - inside) * above_joint).to_int_clamped(0, 255))
 }
 
+// Whether the cell that's nearest to a point has any pad. Off the grid, that's a bare edge cell.
+pub fn has_pad(at: Vec2) -> Bool {
+  (x, y) = (at.x.round().to_int_clamped(0, width - 1), at.y.round().to_int_clamped(0, height - 1))
+  padding[index_of(x, y)] > 0
+}
+
 expect padding[index_of(96, 104)] == 255
+expect has_pad(vec2(96, 190)) and not has_pad(vec2(5, 104)) and not has_pad(vec2(96, 245))
+expect not has_pad(vec2(96 + 192, 104)) and not has_pad(vec2(-96, 104))
 
 test "no pad touches the grid's edge, so every padded cell has neighbors" {
   for x in 0..width {

@@ -18,6 +18,12 @@ pub type Strength = Int where 0 <= it <= full_strength
 // A Big push that goes further than this slips along the skin.
 const longest_pull: F32 = 20
 
+pub const peg_count = 6
+pub type PegNumber = Int where 1 <= it <= peg_count
+
+// A peg holds a grip in place of a pointer.
+pub data Peg { number: PegNumber }
+
 pub data Grip {
   tool: Tool,
   size: GripSize = :big,
@@ -29,7 +35,13 @@ pub data Grip {
   strength: Strength = 0,
   // The pointer that's holding it, until that lets go.
   holder: Int?,
+  peg: Peg? = none,
 }
+
+// Neither a pointer nor a peg is holding it, so it's springing back.
+pub fn Grip.is_loose(self) -> Bool { @holder is none and @peg is none }
+
+pub fn Grip.has_peg(self, number: Int) -> Bool { @peg is some(peg) and peg.number == number }
 
 pub fn Grip.drag_to(edit self, pointer: Vec2) {
   pull = pointer - @center

@@ -1,7 +1,8 @@
-// All the touches on the skin, including those that have been let go and are still springing back.
+// All the touches on the skin, including pegs, and grips that have been let go and are still
+// springing back.
 import shading { Vec2, vec2 }
-import ./grid { cell_count, height, index_of, width }
-import ./grip { Grip, GripSize, Tool, full_strength }
+import ./grid { cell_count, has_pad, height, index_of, width }
+import ./grip { Grip, GripSize, Peg, Tool, full_strength, peg_count }
 
 // Each grip takes time to work out, so this limits how far a flurry of taps can slow the page.
 const most_grips = 8
@@ -14,14 +15,16 @@ pub data Hand { grips: List<Grip> }
 
 pub fn Hand.new() -> Hand { Hand { grips: [] } }
 
-pub fn Hand.is_holding(self) -> Bool { @grips.any(grip => grip.holder is not none) }
+pub fn Hand.is_holding(self) -> Bool { @grips.any(grip => not grip.is_loose()) }
 
-// If there's no room, the oldest grip that's been let go makes way. If they're all held, the new
-// touch is ignored.
+pub fn Hand.pegged(self) -> List<Grip> { @grips.filter(grip => grip.peg is not none) }
+
+// If there's no room, the oldest grip that's been let go makes way. If they're all held or pegged,
+// the new touch is ignored.
 pub fn Hand.press(edit self, pointer: Int, tool: Tool, at: Vec2, size: GripSize = :big) {
   @release(pointer)
   if @grips.size >= most_grips {
-    oldest = @grips.find_where(grip => grip.holder is none) else return
+    oldest = @grips.find_where(grip => grip.is_loose()) else return
     _ = @grips.remove(oldest)
   }
 
@@ -37,11 +40,36 @@ pub fn Hand.drag(edit self, pointer: Int, to: Vec2) {
   }
 }
 
+// The player lets go on purpose. Returns true if that would have left a peg, but all are in use.
+pub fn Hand.lift(edit self, pointer: Int, is_pegging: Bool) -> Bool {
+  held = @grips.find_where(grip => grip.holder == pointer) else return false
+  wants_peg = is_pegging and has_pad(@grips[held].center)
+  spare = @spare_peg()
+  if wants_peg { @grips[held].peg = spare }
+  @release(pointer)
+  wants_peg and spare is none
+}
+
+fn Hand.spare_peg(self) -> Peg? {
+  for number in 1..=peg_count {
+    if not @grips.any(grip => grip.has_peg(number)) { return Peg { number } }
+  }
+
+  none
+}
+
+pub fn Hand.take_pegs_off(edit self) {
+  for edit grip in @grips { grip.peg = none }
+}
+
+// Ends a touch, and leaves no new peg.
 pub fn Hand.release(edit self, pointer: Int) {
   claim every grip in @grips { grip.holder != pointer }
 
-  // Once the last pointer lets go, the skin is untouched.
-  claim if every grip in old @grips { grip.holder is none or grip.holder == pointer } {
+  // Once the last pointer lets go, skin with no pegs is untouched.
+  claim if every grip in old @grips {
+    grip.peg is none and (grip.holder is none or grip.holder == pointer)
+  } {
     not @is_holding()
   }
 
@@ -51,14 +79,17 @@ pub fn Hand.release(edit self, pointer: Int) {
 }
 
 pub fn Hand.release_all(edit self) {
-  claim not @is_holding()
+  claim every grip in @grips { grip.holder is none }
+  claim if every grip in old @grips { grip.peg is none } { not @is_holding() }
 
   for edit grip in @grips { grip.holder = none }
 }
 
-// Nothing is held, and the last grip will be gone after this many steps.
+// Nothing is held or pegged, and the last grip will be gone after this many steps.
 pub spec fn Hand.is_off_within(self, steps: Int) -> Bool {
-  every grip in @grips { grip.holder is none and grip.strength < steps }
+  every grip in @grips {
+    grip.holder is none and grip.peg is none and grip.strength < steps
+  }
 }
 
 pub fn Hand.step(edit self) {
@@ -70,7 +101,7 @@ pub fn Hand.step(edit self) {
 }
 
 fn stepped(grip: Grip) -> Grip? {
-  if grip.holder is not none {
+  if not grip.is_loose() {
     return Grip { ..grip, strength: min(grip.strength + tightening, full_strength) }
   }
 
