@@ -102,6 +102,31 @@
 .lamp .bulb { fill: #fff6d6 }
 .lamp path { stroke: #ffe9a0; stroke-width: 1.4; stroke-linecap: round }
 
+/* A head is small, and the clear circle round it is at least 44px wide on a phone or anything larger. */
+
+.peg { cursor: move; outline: none }
+.peg .reach { fill: transparent }
+.peg:is(:hover, :focus-visible) .reach { stroke: white; stroke-width: 1 }
+.peg .head { fill: var(--duck); stroke: var(--deep); stroke-width: 0.6 }
+.peg path { fill: none; stroke: var(--deep); stroke-width: 2.6; stroke-linecap: round; stroke-linejoin: round }
+
+@container (width >= 72rem) and (height >= 40rem) {
+  .peg .reach { scale: 0.68 }
+}
+
+/* This lies below the joint, so it hides no pad, and moves no button when it appears. */
+
+.stage > .reminder { z-index: 1; display: grid; place-items: end center; pointer-events: none }
+
+.reminder p {
+  margin: 0 0 0.2rem;
+  padding: 0.15rem 0.7rem;
+  border-radius: 1rem;
+  background: var(--deep);
+  color: var(--duck);
+  font-size: clamp(0.75rem, 3.5vw, 1rem);
+}
+
 /* Tools */
 
 .tools { display: grid; grid-template-columns: 1fr 1fr; gap: 0.5rem }
@@ -147,6 +172,11 @@
   font-weight: 700;
   transition: background 0.15s;
 }
+
+.track { flex: none; width: 1.8rem; padding: 2px; border-radius: 1rem; background: #ffffff50 }
+.track::after { content: ""; display: block; width: 0.8rem; height: 0.8rem; border-radius: 50%; background: var(--foam) }
+[aria-checked="true"] > .track { background: var(--duck) }
+[aria-checked="true"] > .track::after { margin-left: auto; background: var(--deep) }
 
 /* Soaking and drying */
 
@@ -338,6 +368,12 @@ dialog h2 { margin: 0; font-size: 1.25rem }
   .weather *, .water::after { animation: none; transition: none }
 }
 
+@media (width >= 68rem) and (height < 46rem) {
+  .side { gap: 0.5rem }
+  .tool { grid-auto-flow: column; align-items: center; gap: 0.4rem; padding-block: 0.5rem }
+  .tool svg { width: 1.75rem; height: 1.75rem }
+}
+
 /* On a smaller screen the controls are one column, which scrolls while the finger stays in view. */
 
 @media (width < 68rem), (orientation: portrait) {
@@ -360,7 +396,14 @@ dialog h2 { margin: 0; font-size: 1.25rem }
   .side h1 { font-size: 1.4rem }
   .tools { grid-template-columns: repeat(4, 1fr); gap: 0.35rem }
   .tool { padding-block: 0.4rem 0.3rem; font-size: 0.8rem }
-  .tool svg { width: 1.9rem; height: 1.9rem }
+  .tool svg { width: 1.6rem; height: 1.6rem }
+  .hint, .option, .wetness { font-size: 0.8rem }
+  .options { gap: 0.35rem }
+  .pegging .option { flex-direction: column; gap: 0.1rem; line-height: 1.2; text-align: center; white-space: normal }
+  .pegging .option:last-child { width: 4.6rem }
+  .big { min-height: 2.75rem }
+  .side > .bath { grid-template-columns: 1fr 1fr auto }
+  .wetness { grid-column: auto; grid-template-columns: 7em; text-align: center }
   .slice { max-width: 26rem; justify-self: center }
   .toasts { --toasts-inset: 0.5rem auto auto 0.5rem }
 }

@@ -1,5 +1,6 @@
 // One touch on the skin, and how it moves the skin round it.
 import shading { Vec2, saturate, smoothstep, vec2 }
+import ./grid { has_pad }
 
 pub type Tool = push | pinch | twist | squeeze
 
@@ -22,7 +23,15 @@ pub const peg_count = 6
 pub type PegNumber = Int where 1 <= it <= peg_count
 
 // A peg holds a grip in place of a pointer.
-pub data Peg { number: PegNumber }
+pub data Peg {
+  number: PegNumber,
+  // From the grip's center to where the head was last pressed.
+  grasp: Vec2 = vec2(0, 0),
+  // Whether that press has gone too far to be a tap.
+  is_dragged: Bool = false,
+}
+
+const shortest_drag: F32 = 4
 
 pub data Grip {
   tool: Tool,
@@ -33,7 +42,7 @@ pub data Grip {
   // Which way the pointer has been circling, from -1 to 1, where 1 is clockwise.
   turn: F32 = 1,
   strength: Strength = 0,
-  // The pointer that's holding it, until that lets go.
+  // The pointer that's holding it, or its peg's head, until that lets go.
   holder: Int?,
   peg: Peg? = none,
 }
@@ -45,6 +54,12 @@ pub fn Grip.has_peg(self, number: Int) -> Bool { @peg is some(peg) and peg.numbe
 
 pub fn Grip.drag_to(edit self, pointer: Vec2) {
   pull = pointer - @center
+  if edit @peg is some(peg) {
+    if (pull - peg.grasp).length() >= shortest_drag { peg.is_dragged = true }
+    if peg.is_dragged { @center = pointer - peg.grasp }
+    return
+  }
+
   match @tool {
     :push => {
       @pull = limited(pull, longest_pull / @size.reduction)
@@ -57,6 +72,18 @@ pub fn Grip.drag_to(edit self, pointer: Vec2) {
     }
     :squeeze => @center = pointer
   }
+}
+
+// A peg that's left with no pad under it comes off.
+pub fn Grip.let_go(edit self) {
+  @holder = none
+  if not has_pad(@center) { @peg = none }
+}
+
+// A pointer that was on the peg's head is left holding nothing.
+pub fn Grip.take_peg_off(edit self) {
+  if @peg is not none { @holder = none }
+  @peg = none
 }
 
 // The line that a pinch closes along. It's level until the pointer has clearly moved.

@@ -2,7 +2,7 @@
 // springing back.
 import shading { Vec2, vec2 }
 import ./grid { cell_count, has_pad, height, index_of, width }
-import ./grip { Grip, GripSize, Peg, Tool, full_strength, peg_count }
+import ./grip { Grip, GripSize, Peg, PegNumber, Tool, full_strength, peg_count }
 
 // Each grip takes time to work out, so this limits how far a flurry of taps can slow the page.
 const most_grips = 8
@@ -31,6 +31,33 @@ pub fn Hand.press(edit self, pointer: Int, tool: Tool, at: Vec2, size: GripSize 
   @grips.push(Grip { tool, size, center: at, strength: first_strength, holder: pointer })
 }
 
+// Heads can overlap, so this takes the nearest, unless another pointer has it already.
+pub fn Hand.press_head(edit self, pointer: Int, at: Vec2) {
+  @release(pointer)
+  nearest = @nearest_peg(at) else return
+  for edit grip in @grips {
+    if grip.has_peg(nearest) and grip.holder is none {
+      grip.peg = Peg { number: nearest, grasp: at - grip.center }
+      grip.holder = pointer
+    }
+  }
+}
+
+// A tie goes to the later one, which is drawn on top.
+fn Hand.nearest_peg(self, at: Vec2) -> PegNumber? {
+  var nearest: PegNumber? = none, least: F32 = 0
+  for grip in @grips {
+    peg = grip.peg else continue
+    distance = (grip.center - at).length()
+    if nearest is none or distance <= least {
+      nearest = peg.number
+      least = distance
+    }
+  }
+
+  nearest
+}
+
 pub fn Hand.drag(edit self, pointer: Int, to: Vec2) {
   // A pointer that only passes over the skin never takes hold of it, or keeps a grip from fading.
   claim if not (old @grips).any(grip => grip.holder == pointer) { identical(self, old self) }
@@ -43,9 +70,12 @@ pub fn Hand.drag(edit self, pointer: Int, to: Vec2) {
 // The player lets go on purpose. Returns true if that would have left a peg, but all are in use.
 pub fn Hand.lift(edit self, pointer: Int, is_pegging: Bool) -> Bool {
   held = @grips.find_where(grip => grip.holder == pointer) else return false
-  wants_peg = is_pegging and has_pad(@grips[held].center)
   spare = @spare_peg()
-  if wants_peg { @grips[held].peg = spare }
+  edit grip = @grips[held]
+  is_tap = grip.peg is some(peg) and not peg.is_dragged
+  wants_peg = is_pegging and grip.peg is none and has_pad(grip.center)
+  if is_tap { grip.take_peg_off() }
+  if wants_peg { grip.peg = spare }
   @release(pointer)
   wants_peg and spare is none
 }
@@ -58,11 +88,26 @@ fn Hand.spare_peg(self) -> Peg? {
   none
 }
 
-pub fn Hand.take_pegs_off(edit self) {
-  for edit grip in @grips { grip.peg = none }
+pub fn Hand.move_peg(edit self, number: PegNumber, stride: Vec2) {
+  for edit grip in @grips {
+    if grip.has_peg(number) {
+      grip.center += stride
+      grip.let_go()
+    }
+  }
 }
 
-// Ends a touch, and leaves no new peg.
+pub fn Hand.take_peg_off(edit self, number: PegNumber) {
+  for edit grip in @grips {
+    if grip.has_peg(number) { grip.take_peg_off() }
+  }
+}
+
+pub fn Hand.take_pegs_off(edit self) {
+  for edit grip in @grips { grip.take_peg_off() }
+}
+
+// Ends a touch. By itself, this leaves no new peg, and isn't a tap on a head.
 pub fn Hand.release(edit self, pointer: Int) {
   claim every grip in @grips { grip.holder != pointer }
 
@@ -74,7 +119,7 @@ pub fn Hand.release(edit self, pointer: Int) {
   }
 
   for edit grip in @grips {
-    if grip.holder == pointer { grip.holder = none }
+    if grip.holder == pointer { grip.let_go() }
   }
 }
 
@@ -82,7 +127,9 @@ pub fn Hand.release_all(edit self) {
   claim every grip in @grips { grip.holder is none }
   claim if every grip in old @grips { grip.peg is none } { not @is_holding() }
 
-  for edit grip in @grips { grip.holder = none }
+  for edit grip in @grips {
+    if grip.holder is not none { grip.let_go() }
+  }
 }
 
 // Nothing is held or pegged, and the last grip will be gone after this many steps.

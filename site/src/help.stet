@@ -36,11 +36,16 @@ view Explanation() {
     <li>"Make the skin thicker. Thick skin is harder to bend, so its ridges are further apart."</li>
     <li>"Drag the lamp to the middle. Without shadows, the folds are harder to see."</li>
     <li>"Twist a dry fingertip, and then a soaked one. Which one keeps the spiral?"</li>
+    <li>
+      "Make a face on a dry fingertip. Switch Pegs on, and leave two Small twists for eyes and a "
+      "Medium pinch, dragged down, for a mouth. Shift them about by their heads, and press a print."
+    </li>
     <li>"On a touch screen, push with two fingers at once."</li>
   </ul>
   <div class="wide-only">
     <h3>"Keys"</h3>
     <p>"Tab to the fingertip, move with the arrow keys, and hold Space to grip."</p>
+    <p>"Tab on to a peg. The arrow keys move it, and Delete takes it off."</p>
     <shortcuts.Sheet commands={commands.all}/>
   </div>
 }

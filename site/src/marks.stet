@@ -7,36 +7,40 @@ fn degrees_of(way: Vec2) -> F32 { way.y.atan2(way.x).to_degrees() }
 pub view GripMark(grip: Grip) {
   <g class="mark" transform="translate({grip.center.x} {grip.center.y})">
     if grip.size != :big { <circle class="ring" r={F64(grip.size.reach)}/> }
-    match grip.tool {
-      :push => <circle cx={F64(grip.pull.x)} cy={F64(grip.pull.y)} r="7"/>
-      :pinch => {
-        for side in [0, 180] {
-          <InwardArrow
-            degrees={degrees_of(grip.axis()) + F32(side)}
-            distance={mix(68, 50, grip.tightness()) / grip.size.reduction}
-          />
-        }
-      }
-      :twist => {
-        <g transform="scale({if grip.turn < 0.0 { -1 } else { 1 }} 1) rotate({50.0 * grip.tightness()})">
-          for side in [0, 180] {
-            <path
-              transform="rotate({side})"
-              d="M -8 -8 A 11.3 11.3 0 0 1 9 -7 m -5 -0.5 l 5 0.5 l -0.5 -5"
-            />
-          }
-        </g>
-      }
-      :squeeze => {
-        for side in 0..8 {
-          <InwardArrow
-            degrees={F32(side) * 45.0}
-            distance={mix(78, 62, grip.tightness()) / grip.size.reduction}
-          />
-        }
+    if grip.peg is none { <Arrows grip={grip}/> }
+  </g>
+}
+
+view Arrows(grip: Grip) {
+  match grip.tool {
+    :push => <circle cx={F64(grip.pull.x)} cy={F64(grip.pull.y)} r="7"/>
+    :pinch => {
+      for side in [0, 180] {
+        <InwardArrow
+          degrees={degrees_of(grip.axis()) + F32(side)}
+          distance={mix(68, 50, grip.tightness()) / grip.size.reduction}
+        />
       }
     }
-  </g>
+    :twist => {
+      <g transform="scale({if grip.turn < 0.0 { -1 } else { 1 }} 1) rotate({50.0 * grip.tightness()})">
+        for side in [0, 180] {
+          <path
+            transform="rotate({side})"
+            d="M -8 -8 A 11.3 11.3 0 0 1 9 -7 m -5 -0.5 l 5 0.5 l -0.5 -5"
+          />
+        }
+      </g>
+    }
+    :squeeze => {
+      for side in 0..8 {
+        <InwardArrow
+          degrees={F32(side) * 45.0}
+          distance={mix(78, 62, grip.tightness()) / grip.size.reduction}
+        />
+      }
+    }
+  }
 }
 
 view InwardArrow(degrees: F32, distance: F32) {

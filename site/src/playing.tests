@@ -59,7 +59,7 @@ pub fn tap(tab: BrowserTab, button: Str) {
 }
 
 pub fn is_on(tab: BrowserTab, button: Str) -> Bool {
-  tab.attribute(button, "aria-pressed") == "true"
+  tab.attribute(button, "aria-pressed") == "true" or tab.attribute(button, "aria-checked") == "true"
 }
 
 pub fn numbers(tab: BrowserTab) -> List<Text> { tab.texts(css(".pinned")) }
@@ -109,4 +109,21 @@ pub fn position(tab: BrowserTab, shape: Str) -> List<F64> {
 pub fn levels(tab: BrowserTab) -> List<F64> {
   points = tab.attribute(css(".slice .skin"), "points") else panic("the slice has no points")
   points.split(' ').list().filter_map(point => point.cut(',').1?.to_float())
+}
+
+pub fn click_skin(tab: BrowserTab, x: F64, y: F64, path: [(F64, F64)] = []) {
+  point(tab, x, y)
+  tab.pointer_down()
+  for (across, down) in path { point(tab, across, down) }
+  tab.pointer_up()
+}
+
+// Each head's size, tool and nearest cell, as in "Small Pinch 96 104".
+pub fn pegs(tab: BrowserTab) -> List<Text> {
+  List.filled_by(tab.count(css(".peg")), i => {
+    head = ".touch > :nth-child({i + 1} of .peg)"
+    (name, at) = (tab.name_of(css(head)), position(tab, head))
+    kind = name.cut('.').0.cut_text(": ").1 else panic("the head has no name")
+    "{kind} {at[0].to_fixed(0)} {at[1].to_fixed(0)}"
+  })
 }

@@ -32,18 +32,28 @@ pub fn press() {
 
   // Undo, or another tab, can take the wall past its limit.
   must_go = @saved.all.size + 1 - most_prints
-  if must_go > 0 { warn_of_full_wall(must_go) } else { take_print() }
+  if must_go > 0 { warn_of_full_wall(must_go) } else { announce(take_print()) }
 }
 
-fn take_print() {
+// Returns its number.
+fn take_print() -> Int {
   // What's saved has every height of the skin.
   claim before save_new(print) {
     last toy.skin() returned skin and print.heights == skin.heights
   }
 
   print = Print.of(toy.skin(), @saved.all.map((_, other) => other.number) + @thrown_numbers)
-  toasts.show("You pressed print {print.number}.", duration: 2s)
   save_new(print)
+  print.number
+}
+
+// A plain toast can't be withdrawn, so this presses Dismiss on the last print's, which is the only
+// one of its kind. A toast with a button could be, but it would take F8 away from an Undo.
+fn announce(number: Int) {
+  toasts.show("You pressed print {number}.", kind: :success, duration: 2s)
+
+  // This happens once the new one has been drawn, at the top of the list.
+  Window.click_match(".toast[data-kind=success] button", 1)
 }
 
 // Plain warnings would pile up. One with a button goes when its action restarts.

@@ -2,9 +2,11 @@
 import shading { Vec2, vec2 }
 import ./canvas { FingerCanvas }
 import ./grid { height, pad_center, width }
+import ./grip { Grip, PegNumber }
 import ./lamp { Lamp }
 import ./marks { GripMark }
 import ./scenery { LampGlow, Nail }
+import ./toolbox { emblem, label }
 import ./toy
 
 // The stage is this many cells wider than the finger's grid on each side.
@@ -25,6 +27,15 @@ table arrow(key: Str) -> Vec2? {
   "ArrowUp"    => vec2(0, -1)
   "ArrowDown"  => vec2(0, 1)
   else         => none
+}
+
+// Only the heads and the lamp come between a pointer and the skin.
+fn land(event: PointerEvent) {
+  if event.target_is_self {
+    toy.press(event.id, place_of(event))
+  } else {
+    toy.press_head(event.id, place_of(event))
+  }
 }
 
 pub view Stage() {
@@ -53,20 +64,57 @@ pub view Stage() {
       role="application"
       aria-label="The skin. Arrow keys move, and holding Space grips."
       tabindex="0"
-      on.pointerdown={if event.button == 0 { toy.press(event.id, place_of(event)) }}
+      on.pointerdown={if event.button == 0 { land(event) }}
       on.pointermove={toy.drag(event.id, place_of(event))}
-      on.pointerup={toy.release(event.id)}
+      on.pointerup={toy.lift(event.id)}
       on.pointercancel={toy.release(event.id)}
       on.contextmenu={event.prevent_default()}
       on.keydown={if event.target_is_self { hear_key(event) }}
-      on.keyup={if event.key == " " { toy.release(keyboard) }}
+      on.keyup={if event.key == " " { toy.lift(keyboard) }}
       on.blur={toy.release(keyboard)}
     >
       <circle class="cursor" cx={F64(@cursor.x)} cy={F64(@cursor.y)} r="5"/>
       for i, grip in @held key i { <GripMark grip={grip}/> }
+      for grip in toy.pegged key (grip.peg?.number else 0) {
+        peg = grip.peg else continue
+        <PegHead grip={grip} number={peg.number}/>
+      }
       <LampHandle/>
     </svg>
+    <div class="reminder" role="status">
+      if toy.finger.wetness == 0 and not toy.pegged.is_empty() {
+        <p>"Take the pegs off to let it go smooth."</p>
+      }
+    </div>
   </div>
+}
+
+// The stage follows a pointer that presses a head, and gets the focus back when a head goes.
+view PegHead(grip: Grip, number: PegNumber) {
+  fn hear_key(event: KeyEvent) {
+    if arrow(event.key) is some(way) {
+      toy.move_peg(number, way * key_stride)
+    } else if event.key == "Delete" or event.key == "Backspace" {
+      toy.take_peg_off(number)
+    } else {
+      return
+    }
+
+    event.prevent_default()
+  }
+
+  <g
+    class="peg"
+    transform="translate({grip.center.x} {grip.center.y})"
+    role="application"
+    aria-label="Peg {number}: {grip.size.label} {label(grip.tool)}. Arrow keys move it, and Delete takes it off."
+    tabindex="0"
+    on.keydown={hear_key(event)}
+  >
+    <circle class="reach" r="13.5"/>
+    <circle class="head" r="5.5"/>
+    <path transform="scale(0.27) translate(-16 -16)" d={emblem(grip.tool)}/>
+  </g>
 }
 
 // The stage hears the lamp's drags as they bubble up, since it knows how large a cell is.

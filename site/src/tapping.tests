@@ -49,8 +49,8 @@ test "a touch that slides off or is interrupted prints nothing, and a tap, a cli
 
 // In this order, each one changes something.
 const buttons = [
-  "Pinch", "Twist", "Squeeze", "Push", "Dry", "Soak", "Peach", "Toffee", "Cocoa", "Honey",
-  "Press a print",
+  "Pinch", "Twist", "Squeeze", "Push", "Dry", "Soak", "Peach", "Toffee", "Cocoa", "Honey", "Small",
+  "Medium", "Big", "Pegs", "Press a print",
 ]
 
 data Choices { picked: List<Text>, prints: Int }
@@ -58,7 +58,7 @@ data Choices { picked: List<Text>, prints: Int }
 fn choices(tab: BrowserTab) -> Choices {
   tone = tab.name_of(css(".tone[aria-pressed=true]"))
   Choices {
-    picked: tab.texts(css(":not(.tone)[aria-pressed=true]")) + [tone],
+    picked: tab.texts(css(":not(.tone)[aria-pressed=true], [aria-checked=true]")) + [tone],
     prints: numbers(tab).size,
   }
 }

@@ -1,4 +1,4 @@
-// The four ways to touch the skin, and their sizes.
+// The four ways to touch the skin, their sizes, and the pegs that keep them there.
 import ./grip { GripSize, Tool }
 import ./tapping { TapButton }
 import ./toy
@@ -18,7 +18,7 @@ table hint(tool: Tool) -> Str {
 }
 
 // A small drawing of the wrinkles that each tool makes.
-table emblem(tool: Tool) -> Str {
+pub table emblem(tool: Tool) -> Str {
   :push    => "M4 13Q16 1 28 13M7 19Q16 10 25 19M16 30V21m-4 4 4-4 4 4"
   :pinch   => "M12 4q2 12 0 24M16 3v26M20 4q-2 12 0 24M1 16h7m-3-3 3 3-3 3M31 16h-7m3-3-3 3 3 3"
   :twist   => "M16 16a2 2 0 0 1 4 0 4.5 4.5 0 0 1-9 0 7 7 0 0 1 14 0 9.5 9.5 0 0 1-19 0A12 12 0 0 1 22 4.7"
@@ -40,7 +40,7 @@ pub view Toolbox() {
       }
     </div>
     <p class="hint">{hint(toy.tool)}</p>
-    <div class="options"><Sizes/></div>
+    <div class="options"><Sizes/><Pegging/></div>
   </section>
 }
 
@@ -55,5 +55,20 @@ view Sizes() {
         {size.label}
       </TapButton>
     }
+  </div>
+}
+
+view Pegging() {
+  <div class="pegging">
+    <TapButton
+      class="plain option"
+      role="switch"
+      aria-checked={toy.is_pegging}
+      on.press={toy.toggle_pegging()}
+    >
+      <span class="track"></span>
+      "Pegs"
+    </TapButton>
+    <TapButton class="plain option" on.press={toy.take_pegs_off()}>"Take pegs off"</TapButton>
   </div>
 }

@@ -1,9 +1,10 @@
 // The fingertip that's on the page, and the clock that runs it.
 import shading { Vec2 }
+import widgets/toasts
 import ./chance { Chance }
 import ./engine
 import ./fingertip { Fingertip, Treatment, steps_per_second }
-import ./grip { GripSize, Tool }
+import ./grip { GripSize, PegNumber, Tool, peg_count }
 import ./lamp { Lamp }
 import ./portrait { Scene, Tone }
 import ./skin { Skin, Thickness }
@@ -17,8 +18,11 @@ const most_steps_per_frame = 3
 pub var finger = Fingertip { wetness: 380, treatment: :soaking, seed: Chance.first_seed() }
 pub var tool = Tool.push
 pub var size = GripSize.big
+pub var is_pegging = false
 pub var lamp = Lamp()
 pub var tone = Tone.honey
+
+pub live pegged = @finger.hand.pegged()
 
 // The pointer that's dragging the lamp, which doesn't touch the skin meanwhile.
 var lamp_holder: Int? = none
@@ -44,15 +48,38 @@ pub fn set_thickness(thickness: Thickness) { @finger.thickness = thickness }
 pub fn move_lamp(to: Vec2) { @lamp = Lamp.at(to) }
 pub fn toggle(treatment: Treatment) { @finger.toggle(treatment) }
 
+pub fn toggle_pegging() { @is_pegging = not @is_pegging }
+pub fn move_peg(number: PegNumber, stride: Vec2) { @finger.hand.move_peg(number, stride) }
+pub fn take_peg_off(number: PegNumber) { @finger.hand.take_peg_off(number) }
+pub fn take_pegs_off() { @finger.hand.take_pegs_off() }
+
 pub fn grab_lamp(pointer: Int) { @lamp_holder = pointer }
 
 pub fn press(pointer: Int, at: Vec2) {
   if @lamp_holder != pointer { @finger.hand.press(pointer, @tool, at, size: @size) }
 }
 
+pub fn press_head(pointer: Int, at: Vec2) {
+  if @lamp_holder != pointer { @finger.hand.press_head(pointer, at) }
+}
+
 pub fn drag(pointer: Int, to: Vec2) {
   if @lamp_holder == pointer { move_lamp(to) }
   @finger.hand.drag(pointer, to)
+}
+
+pub fn lift(pointer: Int) {
+  is_refused = @finger.hand.lift(pointer, @is_pegging)
+  if is_refused { warn_of_no_peg() }
+  release(pointer)
+}
+
+// Plain warnings would pile up. One with a button goes when its action restarts.
+action warn_of_no_peg() {
+  restart if running
+
+  warning = "All {peg_count} pegs are in use. Take one off first."
+  _ = await toasts.show_with_button(warning, "OK", kind: :warning, duration: 5s)
 }
 
 pub fn release(pointer: Int) {
