@@ -144,6 +144,9 @@ fn Fingertip.step(edit self) {
     if old @is_dry_within(steps) { @is_dry_within(steps - 1) }
   }
 
+  // No peg moves or slackens, whatever the treatment or the thickness.
+  claim every grip in old @hand.grips { grip.peg is none or @hand.keeps(grip) }
+
   @treat()
   @hand.step()
   load = @load()

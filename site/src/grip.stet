@@ -53,6 +53,11 @@ pub fn Grip.is_loose(self) -> Bool { @holder is none and @peg is none }
 pub fn Grip.has_peg(self, number: Int) -> Bool { @peg is some(peg) and peg.number == number }
 
 pub fn Grip.drag_to(edit self, pointer: Vec2) {
+  // A peg that's dragged keeps its tool, size, direction and strength.
+  claim if old @peg is not none {
+    @peg is not none and identical(self, Grip { ..old self, center: @center, peg: @peg })
+  }
+
   pull = pointer - @center
   if edit @peg is some(peg) {
     if (pull - peg.grasp).length() >= shortest_drag { peg.is_dragged = true }

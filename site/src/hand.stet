@@ -15,13 +15,34 @@ pub data Hand { grips: List<Grip> }
 
 pub fn Hand.new() -> Hand { Hand { grips: [] } }
 
-pub fn Hand.is_holding(self) -> Bool { @grips.any(grip => not grip.is_loose()) }
+pub fn Hand.is_holding(self) -> Bool {
+  // A peg counts as a touch.
+  claim result == any grip in @grips { grip.holder is not none or grip.peg is not none }
+
+  @grips.any(grip => not grip.is_loose())
+}
 
 pub fn Hand.pegged(self) -> List<Grip> { @grips.filter(grip => grip.peg is not none) }
+
+// The grip is still on the skin, as it was or tighter.
+pub spec fn Hand.keeps(self, grip: Grip) -> Bool {
+  any kept in @grips {
+    kept.strength >= grip.strength and identical(kept, Grip { ..grip, strength: kept.strength })
+  }
+}
+
+// No grip or peg has come or changed, apart from any that the pointer was holding.
+spec fn Hand.differs_only_under(self, pointer: Int, before: Hand) -> Bool {
+  @grips.size == before.grips.size
+    and every i, grip in before.grips { grip.holder == pointer or identical(@grips[i], grip) }
+}
 
 // If there's no room, the oldest grip that's been let go makes way. If they're all held or pegged,
 // the new touch is ignored.
 pub fn Hand.press(edit self, pointer: Int, tool: Tool, at: Vec2, size: GripSize = :big) {
+  // A peg never makes way.
+  claim every grip in old @grips { grip.peg is none or grip.holder == pointer or @keeps(grip) }
+
   @release(pointer)
   if @grips.size >= most_grips {
     oldest = @grips.find_where(grip => grip.is_loose()) else return
@@ -33,6 +54,10 @@ pub fn Hand.press(edit self, pointer: Int, tool: Tool, at: Vec2, size: GripSize 
 
 // Heads can overlap, so this takes the nearest, unless another pointer has it already.
 pub fn Hand.press_head(edit self, pointer: Int, at: Vec2) {
+  // It starts no grip, and moves none.
+  claim @grips.size == old @grips.size
+  claim every i, grip in old @grips { identical(@grips[i].center, grip.center) }
+
   @release(pointer)
   nearest = @nearest_peg(at) else return
   for edit grip in @grips {
@@ -61,6 +86,7 @@ fn Hand.nearest_peg(self, at: Vec2) -> PegNumber? {
 pub fn Hand.drag(edit self, pointer: Int, to: Vec2) {
   // A pointer that only passes over the skin never takes hold of it, or keeps a grip from fading.
   claim if not (old @grips).any(grip => grip.holder == pointer) { identical(self, old self) }
+  claim @differs_only_under(pointer, old self)
 
   for edit grip in @grips {
     if grip.holder == pointer { grip.drag_to(to) }
@@ -69,6 +95,8 @@ pub fn Hand.drag(edit self, pointer: Int, to: Vec2) {
 
 // The player lets go on purpose. Returns true if that would have left a peg, but all are in use.
 pub fn Hand.lift(edit self, pointer: Int, is_pegging: Bool) -> Bool {
+  claim @differs_only_under(pointer, old self)
+
   held = @grips.find_where(grip => grip.holder == pointer) else return false
   spare = @spare_peg()
   edit grip = @grips[held]
@@ -104,12 +132,27 @@ pub fn Hand.take_peg_off(edit self, number: PegNumber) {
 }
 
 pub fn Hand.take_pegs_off(edit self) {
+  claim every grip in @grips { grip.peg is none }
+  claim every grip in old @grips { grip.peg is not none or @keeps(grip) }
+  claim if every grip in old @grips { grip.holder is none } { not @is_holding() }
+
   for edit grip in @grips { grip.take_peg_off() }
+}
+
+// There's no new peg, and each one that had pad under it is as it was, apart from who's holding it.
+spec fn Hand.has_pegs_left_by(self, before: Hand) -> Bool {
+  @grips.size == before.grips.size and every i, grip in before.grips {
+    if grip.peg is none or has_pad(grip.center) {
+      identical(@grips[i], Grip { ..grip, holder: @grips[i].holder })
+    }
+  }
 }
 
 // Ends a touch. By itself, this leaves no new peg, and isn't a tap on a head.
 pub fn Hand.release(edit self, pointer: Int) {
   claim every grip in @grips { grip.holder != pointer }
+  claim @differs_only_under(pointer, old self)
+  claim @has_pegs_left_by(old self)
 
   // Once the last pointer lets go, skin with no pegs is untouched.
   claim if every grip in old @grips {
@@ -124,6 +167,7 @@ pub fn Hand.release(edit self, pointer: Int) {
 }
 
 pub fn Hand.release_all(edit self) {
+  claim @has_pegs_left_by(old self)
   claim every grip in @grips { grip.holder is none }
   claim if every grip in old @grips { grip.peg is none } { not @is_holding() }
 
@@ -140,6 +184,7 @@ pub spec fn Hand.is_off_within(self, steps: Int) -> Bool {
 }
 
 pub fn Hand.step(edit self) {
+  claim every grip in old @grips { grip.peg is none or @keeps(grip) }
   claim every steps: Int {
     if old @is_off_within(steps) { @is_off_within(steps - 1) }
   }

@@ -66,3 +66,123 @@ test "a seventh grip springs back, and six pegs leave room for two fingers" {
   for pointer in 1..=3 { expect not hand.lift(pointer, true) }
   expect pegs.size == 6 and hand.pegged() == pegs
 }
+
+test "a head's press is a tap until it has gone four cells, and then a drag even if it comes back" {
+  var hand = Hand()
+  hand.peg(:small, :push, pad_center, [vec2(0, -5)])
+  (grasped, distance) = (pad_center + vec2(7, 7), each(F32(3.9), F32(4)))
+  hand.press_head(2, grasped)
+  hand.drag(2, grasped + vec2(distance, 0))
+  expect hand.grips[0].center == (if distance < 4.0 { pad_center } else { vec2(100, 104) })
+  hand.drag(2, grasped)
+  is_refused = hand.lift(2, each(true, false))
+  expect not is_refused and hand.pegged().size == Int(distance == 4.0)
+}
+
+// A slow model of the pegs, from the rules in README.md. Its grips are all squeezes, which follow
+// their pointers, and its spots are so far apart that any move between them is a drag.
+table Spot | x: F32 | y: F32 {
+  eye      | 62     | 80
+  nose     | 96     | 104
+  mouth    | 96     | 160
+  bare     | 5      | 104
+}
+
+fn Spot.place(self) -> Vec2 { vec2(@x, @y) }
+
+type Finger = Int where 1 <= it <= 3
+
+type Move =
+  | press(Finger, Spot)
+  | press_head(Finger, Spot)
+  | slide(Finger, Spot)
+  | lift(Finger, Bool)
+  | interrupt(Finger)
+  | leave_window
+  | take_pegs_off
+  | wait
+
+data Touch { spot: Spot, finger: Int?, is_peg: Bool = false, is_tap: Bool = false }
+data Model { touches: List<Touch> = [] }
+
+fn Model.end_touch(edit self, finger: Int) {
+  @touches.retain(touch => touch.finger != finger or (touch.is_peg and touch.spot != :bare))
+  for edit touch in @touches {
+    if touch.finger == finger { touch.finger = none }
+  }
+}
+
+fn Model.make(edit self, move: Move) {
+  match move {
+    :press(finger, spot) => {
+      @end_touch(finger)
+      if @touches.size < 8 { @touches.push(Touch { spot, finger }) }
+    }
+    :press_head(finger, spot) => {
+      top = @touches.find_last_where(touch => touch.is_peg and touch.spot == spot) else return
+      if @touches[top].finger is none {
+        @touches[top] = Touch { spot, finger, is_peg: true, is_tap: true }
+      }
+    }
+    :slide(finger, spot) => {
+      for edit touch in @touches {
+        if touch.finger == finger and touch.spot != spot {
+          touch.spot = spot
+          touch.is_tap = false
+        }
+      }
+    }
+    :lift(finger, is_pegging) => {
+      can_peg = is_pegging and @touches.count(touch => touch.is_peg) < 6
+      for edit touch in @touches {
+        if touch.finger == finger {
+          touch.is_peg = if touch.is_peg { not touch.is_tap } else { can_peg }
+        }
+      }
+
+      @end_touch(finger)
+    }
+    :interrupt(finger) => @end_touch(finger)
+    :leave_window => {
+      for finger in 1..=3 { @end_touch(finger) }
+    }
+    :take_pegs_off => @touches.retain(touch => not touch.is_peg)
+    :wait => {}
+  }
+}
+
+fn Hand.make(edit self, move: Move) {
+  match move {
+    :press(finger, spot) => @press(finger, :squeeze, spot.place())
+    :press_head(finger, spot) => @press_head(finger, spot.place())
+    :slide(finger, spot) => @drag(finger, spot.place())
+    :lift(finger, is_pegging) => _ = @lift(finger, is_pegging)
+    :interrupt(finger) => @release(finger)
+    :leave_window => @release_all()
+    :take_pegs_off => @take_pegs_off()
+    :wait => {
+      for _ in 0..15 { @step() }
+    }
+  }
+}
+
+test "three fingers at once leave the pegs that the model does" (
+  clicks: [Spot; 7],
+  moves: List<Move>,
+) {
+  var hand = Hand(), model = Model {}, all = List<Move>()
+  for spot in clicks { all.extend([Move.press(1, spot), Move.lift(1, true)]) }
+  for move in all + moves {
+    // A finger can only come down on a head that's there, and after it has left the skin.
+    if move is :press_head(finger, spot) {
+      if model.touches.any(touch => touch.finger == finger) { continue }
+      if not model.touches.any(touch => touch.is_peg and touch.spot == spot) { continue }
+    }
+
+    hand.make(move)
+    model.make(move)
+    held = hand.grips.filter(grip => not grip.is_loose())
+    expect held.map(grip => (grip.center, grip.holder, grip.peg is not none))
+      == model.touches.map(touch => (touch.spot.place(), touch.finger, touch.is_peg))
+  }
+}
