@@ -102,7 +102,7 @@
 .lamp .bulb { fill: #fff6d6 }
 .lamp path { stroke: #ffe9a0; stroke-width: 1.4; stroke-linecap: round }
 
-/* A head is small, and the clear circle round it is at least 44px wide on a phone or anything larger. */
+/* A head is small, and the clear circle round it suits a finger. That's 45px on a 390px phone. */
 
 .peg { cursor: move; outline: none }
 .peg .reach { fill: transparent }

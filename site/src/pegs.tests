@@ -223,3 +223,24 @@ test "print notices leave an offer of Undo as it is" {
   tab.press("enter")
   expect numbers(tab) == ["3", "2", "1"]
 }
+
+test "with six Big pegs on, printing twice and tapping a head leave a grip by Space held" {
+  set_time_limit(240s)
+  tab = open_toy()
+  pick(tab, ["Pegs", "Pinch"])
+  for x in [66.0, 126.0] {
+    for y in [74.0, 114.0, 154.0] { click_skin(tab, x, y) }
+  }
+
+  tab.focus(css(".touch"))
+  tab.key_down("space")
+  wait(500ms)
+  for _ in 0..2 { tab.press("p") }
+  expect tab.count(css(".toast")) == 1 and reading(tab)[0] == "Squeezed over 50%"
+  touch_skin(tab, x: 66.0, y: 74.0)
+  tab.finger_up()
+  wait(100ms)
+  expect pegs(tab).size == 5 and grips(tab) == 1
+  tab.key_up("space")
+  expect pegs(tab).last() == "Big Pinch 96 104"
+}
