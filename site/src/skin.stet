@@ -1,7 +1,8 @@
 // The stiff skin, and the rule for where it may wrinkle.
+import math { tau }
 import ./buckling
 import ./compression { Compression, buckling_limit }
-import ./grid { cell_count }
+import ./grid { cell_count, width }
 
 pub const tallest = 1000
 
@@ -24,6 +25,34 @@ claim every thin: Thickness {
   every thick: Thickness {
     if thin < thick { spacing(thin) < spacing(thick) }
   }
+}
+
+// Ridges that have settled come out about this many cells further apart than the skin aims for.
+const settling_gap = 0.6
+
+// The thickness whose spacing is nearest to these ridges', or none if there are no ridges. For
+// their height, the closer ridges are, the steeper they are.
+pub fn likely_thickness(heights: [Height]) -> Thickness? {
+  require heights.size == cell_count
+
+  var tallness = 0.0, steepness = 0.0
+  for cell in 0..cell_count - width {
+    here = F64(heights[cell])
+    tallness += here * here
+    steepness += (F64(heights[cell + 1]) - here).powi(2)
+      + (F64(heights[cell + width]) - here).powi(2)
+  }
+
+  if steepness == 0.0 { return none }
+  gap = tau * (tallness / steepness).sqrt() - settling_gap
+  var nearest: Thickness = thinnest
+  for thickness in thinnest..=thickest {
+    if (F64(spacing(thickness)) - gap).abs() < (F64(spacing(nearest)) - gap).abs() {
+      nearest = thickness
+    }
+  }
+
+  nearest
 }
 
 pub data Skin {
