@@ -4,6 +4,7 @@ import ./compression { Compression }
 import ./grid { cell_count, index_of, padding, width }
 import ./grip { full_strength }
 import ./hand { Hand }
+import ./print { Print }
 import ./skin { Skin, Thickness, has_faded, least_fade, tallest }
 
 pub const steps_per_second = 30
@@ -85,6 +86,15 @@ pub fn Fingertip.toggle(edit self, treatment: Treatment) {
 
   // New flaws give each bath its own maze.
   if @treatment == :soaking { @seed = @seed +% 1 }
+}
+
+// Takes a print's ridges in place of its own. They'd soon be lost on skin that was drier, or of
+// another thickness, so it takes those to suit.
+pub fn Fingertip.put_back(edit self, print: Print) {
+  @thickness = print.fitting_thickness() else @thickness
+  @skin = Skin { heights: print.heights, spaced_for: @thickness }
+  @wetness = soaked
+  @treatment = :resting
 }
 
 // Soaking and drying stop by themselves when they're done.

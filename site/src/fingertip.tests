@@ -2,7 +2,7 @@ import math { tau }
 import shading { direction, vec2 }
 import ./grid { index_of, pad_center }
 import ./grip { Tool }
-import ./measures { grain_near, measured_spacing, peak }
+import ./measures { are_alike, grain_near, measured_spacing, peak }
 import ./skin { thickest, thinnest }
 
 fn soaked_fingertip() -> Fingertip {
@@ -216,4 +216,56 @@ test "there's nothing to start when it's already soaked, or already dry" {
   wet.toggle(:soaking)
   dry.toggle(:drying)
   expect wet.treatment == :resting and dry.treatment == :resting
+}
+
+fn spiral_print(thickness: Thickness) -> Print {
+  var fingertip = Fingertip { wetness: soaked, thickness }
+  fingertip.advance(60)
+  fingertip.hold(:twist)
+  fingertip.hand.release_all()
+  fingertip.advance(4 * steps_per_second)
+  Print.of(fingertip.skin, [])
+}
+
+test "a print that's put back lasts, new or old, however wet or thick the skin was" {
+  set_time_limit(240s)
+  (made_at, found_at) = each((1, 7), (2, 2), (4, 3), (7, 2))
+  print = spiral_print(made_at)
+  older = Print { ..print, thickness: none }
+  for (wetness, treatment, saved) in [
+    (0, Treatment.resting, print),
+    (300, Treatment.soaking, older),
+    (soaked, Treatment.drying, print),
+    (soaked, Treatment.resting, older),
+  ] {
+    var fingertip = Fingertip { wetness, treatment, thickness: found_at }
+    fingertip.advance(5)
+    fingertip.put_back(saved)
+    expect fingertip.skin.heights == print.heights and fingertip.thickness == made_at
+    fingertip.advance(2 * steps_per_second)
+    expect are_alike(fingertip.skin.heights, print.heights) and peak(fingertip.skin.heights) > 500
+  }
+}
+
+test "ridges that are put back follow the slider, and dry away within 191 steps" {
+  set_time_limit(120s)
+  var fingertip = Fingertip {}
+  fingertip.put_back(spiral_print(4))
+  fingertip.expect_spacing_to_follow([4, 5, 3], steps_per_second)
+  fingertip.toggle(:drying)
+  fingertip.advance(191)
+  expect fingertip.skin.is_smooth()
+}
+
+test "an older print that's blank wipes the skin, and leaves the thickness alone" {
+  var fingertip = Fingertip { ..soaked_fingertip(), thickness: 5 }
+  fingertip.put_back(Print { number: 1, heights: Skin().heights })
+  expect fingertip.skin.is_smooth() and fingertip.thickness == 5
+}
+
+test "ridges that are put back where there's no pad fade away" {
+  var fingertip = Fingertip {}
+  fingertip.put_back(Print { number: 1, heights: List.filled(cell_count, tallest) })
+  fingertip.advance(50)
+  expect every cell in 0..cell_count { padding[cell] > 0 or fingertip.skin.heights[cell] == 0 }
 }

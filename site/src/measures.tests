@@ -56,6 +56,22 @@ pub fn measured_spacing(heights: [Height]) -> F32 {
 // The greatest height or depth.
 pub fn peak(heights: [Height]) -> Int { heights.map(height => Int(height).abs()).max() else 0 }
 
+// This is 1 for the same pattern at any depth, and near 0 for patterns that have nothing in common.
+pub fn correlation(first: [Height], second: [Height]) -> F64 {
+  (a, b) = (about_mean(first), about_mean(second))
+  dot(a, b) / (dot(a, a) * dot(b, b)).sqrt()
+}
+
+fn about_mean(heights: [Height]) -> List<F64> {
+  mean = heights.sum(height => F64(height)) / F64(heights.size)
+  heights.map(height => F64(height) - mean)
+}
+
+fn dot(a: [F64], b: [F64]) -> F64 { List.filled_by(a.size, i => a[i] * b[i]).sum() }
+
+pub fn are_alike(first: [Height], second: [Height]) -> Bool { correlation(first, second) > 0.95 }
+pub fn are_unlike(first: [Height], second: [Height]) -> Bool { correlation(first, second) < 0.5 }
+
 // How far it is from a point to the furthest cell that isn't flat.
 pub fn wrinkled_radius(heights: [Height], center: Vec2) -> F32 {
   var radius: F32 = 0
