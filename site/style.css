@@ -275,7 +275,10 @@
 .pinned span { position: absolute; right: 0.25rem; bottom: 0; color: #5a5140; font-size: 0.75rem }
 .pinned canvas, .close-look canvas { display: block; width: 100%; border-radius: 5px; background: #fcf7eb }
 
-.close-look { width: clamp(19rem, (100dvh - 11rem) * 0.75, 34rem) }
+.close-look { width: clamp(19rem, (100dvh - 12rem) * 0.75, 34rem) }
+.close-look footer { flex-wrap: wrap }
+.close-look footer button { flex: auto }
+.put-back { width: 100% }
 
 @media (prefers-reduced-motion: no-preference) {
   .wall li { animation: pin 0.35s ease-out }

@@ -7,6 +7,7 @@ import ./engine
 import ./grid { height, width }
 import ./print { Print }
 import ./prints
+import ./stage
 import ./tapping { TapButton }
 
 pub view Gallery() {
@@ -17,6 +18,12 @@ pub view Gallery() {
     run while @open_key is some(key) and not prints.keys.has(key)
 
     @open_key = none
+  }
+
+  fn put_back(key: Str) {
+    prints.put_back(key)
+    @open_key = none
+    stage.focus_skin()
   }
 
   <section class="gallery" aria-label="Your prints">
@@ -43,7 +50,12 @@ pub view Gallery() {
     </ul>
   </section>
   if @open_key is some(key) and prints.find(key) is some(print) {
-    <CloseLook print={print} on.close={@open_key = none} on.throw_away={prints.throw_away(key)}/>
+    <CloseLook
+      print={print}
+      on.close={@open_key = none}
+      on.put_back={put_back(key)}
+      on.throw_away={prints.throw_away(key)}
+    />
   }
 }
 
@@ -64,7 +76,7 @@ view Troubles() {
   }
 }
 
-view CloseLook(print: Print, on.close, on.throw_away) {
+view CloseLook(print: Print, on.close, on.put_back, on.throw_away) {
   var picture: HTMLCanvasElement? = none
 
   fn download() {
@@ -86,6 +98,10 @@ view CloseLook(print: Print, on.close, on.throw_away) {
     </header>
     <Inked print={print} zoom={4} on.ready={@picture = value}/>
     <footer>
+      <button class="put-back" on.click={on.put_back()}>
+        <Icon name={icons.fingerprint}/>
+        "Put it back on"
+      </button>
       <button on.click={on.throw_away()}><Icon name={icons.trash}/>"Throw away"</button>
       <button class="primary" disabled={@picture is none} on.click={await download()}>
         <Icon name={icons.download}/>

@@ -40,6 +40,10 @@ view Explanation() {
       "Make a face on a dry fingertip. Switch Pegs on, and leave two Small twists for eyes and a "
       "Medium pinch, dragged down, for a mouth. Shift them about by their heads, and press a print."
     </li>
+    <li>
+      "Print a spiral, and then spoil it. Open the print and choose “Put it back on”. The finger "
+      "comes back soaked, with your spiral on it, ready for the lamp."
+    </li>
     <li>"On a touch screen, push with two fingers at once."</li>
   </ul>
   <div class="wide-only">

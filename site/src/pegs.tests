@@ -1,34 +1,16 @@
 // Pegs on the page.
-import json
 import shading { vec2 }
 import test_tabs { BrowserTab, css, wait }
 import ./chance { Chance }
 import ./measures { grain_near, peak, wrinkled_radius }
 import ./playing {
-  ChosenChance, click_skin, grips, hold, is_on, levels, numbers, open_dry_toy, open_toy, pegs,
-  point, reading, tap, touch_skin,
+  ChosenChance, click_skin, grips, hold, is_on, levels, numbers, open_dry_toy, open_toy, pegs, pick,
+  point, printed, reading, saved, tap, touch_skin,
 }
-import ./print { Print }
-import ./skin { Height }
 
 with test_tabs, Chance = ChosenChance {}
 
 const reminder = "Take the pegs off to let it go smooth."
-
-fn pick(tab: BrowserTab, buttons: [Str]) {
-  for button in buttons { tab.click(button) }
-}
-
-fn saved(tab: BrowserTab, number: Int) -> List<Height> {
-  file = tab.stored_file("prints/{number}") else panic("it wasn't saved")
-  json.decode<Print>(file.text()).heights
-}
-
-fn printed(tab: BrowserTab) -> List<Height> {
-  tab.press("p")
-  wait(100ms)
-  saved(tab, numbers(tab).size)
-}
 
 test "a face is pegged and printed, and goes smooth when its pegs are taken off" {
   set_time_limit(240s)

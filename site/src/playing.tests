@@ -1,6 +1,9 @@
 // Steps and questions that the page's tests share. Places are in cells.
+import json
 import test_tabs { BrowserTab, css, open_tab, wait }
 import ./chance { Chance }
+import ./print { Print }
+import ./skin { Height }
 
 pub const seed: u16 = 2027
 
@@ -126,4 +129,21 @@ pub fn pegs(tab: BrowserTab) -> List<Text> {
     kind = name.cut('.').0.cut_text(": ").1 else panic("the head has no name")
     "{kind} {at[0].to_fixed(0)} {at[1].to_fixed(0)}"
   })
+}
+
+pub fn pick(tab: BrowserTab, buttons: [Str]) {
+  for button in buttons { tab.click(button) }
+}
+
+// This needs a ChosenChance, so that a print's key is its number.
+pub fn saved(tab: BrowserTab, number: Int) -> List<Height> {
+  file = tab.stored_file("prints/{number}") else panic("it wasn't saved")
+  json.decode<Print>(file.text()).heights
+}
+
+// Reads the skin by pressing a print of it.
+pub fn printed(tab: BrowserTab) -> List<Height> {
+  tab.press("p")
+  wait(100ms)
+  saved(tab, numbers(tab).size)
 }

@@ -65,6 +65,16 @@ action warn_of_full_wall(must_go: Int) {
   _ = await toasts.show_with_button(warning, "OK", kind: :warning, duration: 5s)
 }
 
+pub fn put_back(key: Str) {
+  print = find(key) else return
+  toy.put_back(print)
+  toasts.show("Print {print.number} is back on the finger.")
+
+  // This dismisses the last such notice, as `announce` does. An offer of Undo is of the same kind,
+  // but has a second button.
+  Window.click_match(".toast[data-kind=info] button:only-of-type", 1)
+}
+
 pub action throw_away(key: Text) {
   overlap if running
 

@@ -38,6 +38,8 @@ fn land(event: PointerEvent) {
   }
 }
 
+pub fn focus_skin() { Window.focus("skin") }
+
 pub view Stage() {
   var cursor = pad_center
   live held = toy.finger.hand.grips.filter(grip => grip.holder is not none)
@@ -59,6 +61,7 @@ pub view Stage() {
     <svg viewBox="{-margin} 0 {stage_width} {height}" aria-hidden="true"><LampGlow/><Nail/></svg>
     <FingerCanvas/>
     <svg
+      id="skin"
       class="touch"
       viewBox="{-margin} 0 {stage_width} {height}"
       role="application"

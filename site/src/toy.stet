@@ -7,6 +7,7 @@ import ./fingertip { Fingertip, Treatment, steps_per_second }
 import ./grip { GripSize, PegNumber, Tool, peg_count }
 import ./lamp { Lamp }
 import ./portrait { Scene, Tone }
+import ./print { Print }
 import ./skin { Skin, Thickness }
 
 const step_ms = 1000.0 / steps_per_second
@@ -47,6 +48,7 @@ pub fn pick_tone(tone: Tone) { @tone = tone }
 pub fn set_thickness(thickness: Thickness) { @finger.thickness = thickness }
 pub fn move_lamp(to: Vec2) { @lamp = Lamp.at(to) }
 pub fn toggle(treatment: Treatment) { @finger.toggle(treatment) }
+pub fn put_back(print: Print) { @finger.put_back(print) }
 
 pub fn toggle_pegging() { @is_pegging = not @is_pegging }
 pub fn move_peg(number: PegNumber, stride: Vec2) { @finger.hand.move_peg(number, stride) }

@@ -1,0 +1,168 @@
+// Putting a print back on the finger.
+import json
+import test_tabs { BrowserTab, css, role, wait }
+import ./chance { Chance }
+import ./measures { are_alike, are_unlike, peak }
+import ./playing {
+  ChosenChance, click_skin, grips, hold, is_on, numbers, open_toy, pegs, pick, position, printed,
+  reading, saved,
+}
+import ./skin { Height }
+
+with test_tabs, Chance = ChosenChance {}
+
+fn work(tab: BrowserTab, tool: Str) {
+  hold(tab, tool)
+  wait(3s)
+  tab.pointer_up()
+  wait(4s)
+}
+
+// Print 1 is a spiral, which has since been spoiled.
+fn open_spoiled_toy() -> (BrowserTab, List<Height>) {
+  tab = open_toy()
+  wait(3500ms)
+  work(tab, "Twist")
+  spiral = printed(tab)
+  work(tab, "Pinch")
+  (tab, spiral)
+}
+
+fn put_back(tab: BrowserTab, number: Int) { pick(tab, ["Print {number}", "Put it back on"]) }
+
+// Each one's words, without its buttons. The newest is first.
+fn notices(tab: BrowserTab) -> List<Text> {
+  tab.texts(css(".toast")).map(text => "{text.cut('.').0}.")
+}
+
+test "a spoiled spiral is put back, spoiled again, put back and dried, and no print changes" {
+  set_time_limit(240s)
+  (tab, spiral) = open_spoiled_toy()
+  put_back(tab, 1)
+  expect not tab.is_visible(role(:dialog)) and tab.is_focused(css(".touch"))
+  expect notices(tab) == ["Print 1 is back on the finger."]
+  wait(2s)
+  expect reading(tab)[0] == "Squeezed 10.0%" and numbers(tab) == ["1"] and saved(tab, 1) == spiral
+  lasting = printed(tab)
+  expect are_alike(lasting, spiral) and lasting != spiral
+
+  work(tab, "Pinch")
+  spoiled = printed(tab)
+  expect are_unlike(spoiled, spiral)
+  put_back(tab, 1)
+  tab.click("Dry")
+  wait(6300ms)
+  expect peak(printed(tab)) == 0
+  for _ in 0..2 {
+    expect [saved(tab, 1), saved(tab, 2), saved(tab, 3)] == [spiral, lasting, spoiled]
+    tab.reload()
+  }
+
+  // The page's own copy is as it was too.
+  put_back(tab, 1)
+  expect printed(tab) == spiral
+}
+
+test "prints that are put back in turn each bring their own pattern, and leave one notice" {
+  set_time_limit(240s)
+  (tab, spiral) = open_spoiled_toy()
+  spoiled = printed(tab)
+  expect are_unlike(spoiled, spiral)
+  for (number, own, other) in [(1, spiral, spoiled), (2, spoiled, spiral)] {
+    put_back(tab, number)
+    wait(400ms)
+    skin = printed(tab)
+    expect are_alike(skin, own) and are_unlike(skin, other)
+  }
+
+  put_back(tab, 1)
+  expect notices(tab) == ["Print 1 is back on the finger.", "You pressed print 4."]
+  expect tab.is_focused(css(".touch"))
+  wait(2100ms)
+  expect notices(tab) == ["Print 1 is back on the finger."]
+  skin = printed(tab)
+  expect are_alike(skin, spiral) and are_unlike(skin, spoiled)
+}
+
+test "a print from before they had a thickness goes back on by keyboard, and Space then grips" {
+  set_time_limit(240s)
+  tab = open_toy()
+  wait(3500ms)
+  work(tab, "Twist")
+  spiral = printed(tab)
+  tab.store_file("prints/1", "\{\"number\":1,\"heights\":{json.encode(spiral)}}".bytes)
+  tab.reload()
+  wait(5s)
+  for _ in 0..30 {
+    if not tab.is_focused("Print 1") { tab.press("tab") }
+  }
+
+  for key in ["enter", "tab", each("enter", "space")] { tab.press(key) }
+  wait(2s)
+  expect are_alike(printed(tab), spiral) and tab.value("Thickness") == "2" and grips(tab) == 0
+  tab.key_down("space")
+  expect grips(tab) == 1
+}
+
+test "putting a print back leaves the choices, the lamp and a peg as they were" {
+  set_time_limit(240s)
+  (tab, spiral) = open_spoiled_toy()
+  choices = ["Cocoa", "Small", "Pinch", "Pegs"]
+  pick(tab, choices)
+  first_lamp = position(tab, ".lamp")
+  tab.press_in(css(".lamp"), "right")
+  lamp = position(tab, ".lamp")
+  click_skin(tab, 96.0, 160.0)
+  put_back(tab, 1)
+  expect printed(tab) == spiral
+  wait(2s)
+  expect choices.all(choice => is_on(tab, choice)) and position(tab, ".lamp") == lamp
+  expect lamp != first_lamp and pegs(tab) == ["Small Pinch 96 160"]
+  expect reading(tab)[0] == "Squeezed 40.0%"
+}
+
+test "a print goes back on from a full wall, and leaves offers of Undo alone" {
+  set_time_limit(240s)
+  tab = open_toy()
+  for _ in 0..24 { tab.press("p") }
+  wait(2500ms)
+  wall = numbers(tab)
+  put_back(tab, 7)
+  expect notices(tab) == ["Print 7 is back on the finger."] and numbers(tab) == wall
+  pick(tab, ["Print 8", "Throw away"])
+  put_back(tab, 9)
+  expect notices(tab) == ["Print 9 is back on the finger.", "You threw print 8 away."]
+  tab.click("Undo")
+  expect wall.size == 24 and numbers(tab) == wall
+
+  // That's so however many offers there are, and F8 still finds the newest. A pile of them lies
+  // over the last row of a full wall, so this opens those prints by keyboard.
+  for number in 1..=4 {
+    tab.press_in("Print {number}", "enter")
+    tab.click("Throw away")
+    put_back(tab, 10 + number)
+  }
+
+  offers = [4, 3, 2, 1].map(number => "You threw print {number} away.")
+  expect notices(tab) == ["Print 14 is back on the finger."] + offers
+  for key in ["f8", "enter"] { tab.press(key) }
+  expect numbers(tab) == wall[..21]
+}
+
+test "a close look shows its three buttons whole, without scrolling" {
+  tab = open_toy()
+  (width, height) = each((390, 800), (1366, 650))
+  tab.resize(width, height)
+  pick(tab, ["Press a print", "Print 1"])
+  wait(300ms)
+  look = tab.bounding_box(role(:dialog))
+  expect look.x >= 0.0 and look.x + look.width <= F64(width)
+  expect look.y >= 0.0 and look.y + look.height <= F64(height)
+  for button in ["Throw away", "Put it back on", "Download"] {
+    box = tab.bounding_box(button)
+    expect box.x >= look.x and box.x + box.width <= look.x + look.width
+    expect box.y >= look.y and box.y + box.height <= look.y + look.height
+    expect not tab.overflows_horizontally(button)
+    expect not tab.bounding_boxes(css(".toast")).any(notice => notice.overlaps(box))
+  }
+}
