@@ -3,7 +3,7 @@ import json
 import test_tabs { BrowserTab, css, wait }
 import ./grid { cell_count, height, index_of, width }
 import ./ink { inked }
-import ./playing { ChosenChance, numbers, open_toy }
+import ./playing { ChosenChance, numbers, open_toy, saved }
 import ./png { read_png }
 import ./skin { Height }
 
@@ -127,6 +127,49 @@ test "two tabs that press, throw away and undo at once change no other print" {
       expect stored(tab, number) == sample(number) and shows(tab, thumbnail(number), sample(number))
     }
   }
+}
+
+// No time passes, so the new print has the very heights that went back on.
+fn put_back_and_print(tab: BrowserTab, pinned: Str, key: Int) -> List<Height> {
+  tab.click(pinned)
+  tab.click("Put it back on")
+  tab.press("p")
+  wait(100ms)
+  saved(tab, key)
+}
+
+test "each print puts back every height of its own, even if another has the same number"
+    with Chance = ChosenChance {} {
+  set_time_limit(120s)
+  tab = open_wall()
+  twin = Print { ..sample(4), number: 2 }
+  tab.store_file("prints/d", json.encode(twin).bytes)
+  wait(100ms)
+  expect numbers(tab) == ["3", "2", "2", "1"]
+  for i, print in [sample(1), sample(2), twin, sample(3)] {
+    pinned = css(".wall li:nth-last-child({i + 1}) button")
+    expect put_back_and_print(tab, pinned, i + 1) == print.heights
+  }
+
+  for number in 1..=3 {
+    expect stored(tab, number) == sample(number)
+    expect saved_text(tab, sample_keys[number - 1]) == json.encode(sample(number))
+  }
+}
+
+test "two tabs put back their own prints, and one that's then thrown away stays on the finger"
+    with Chance = ChosenChance {} {
+  set_time_limit(120s)
+  first = open_wall()
+  second = open_toy()
+  look_at(first, 1)
+  look_at(second, 2)
+  for tab in [first, second] { tab.click("Put it back on") }
+  for button in ["Print 1", "Throw away"] { second.click(button) }
+  for tab in [first, second] { tab.press("p") }
+  wait(200ms)
+  expect saved(first, 1) == sample(1).heights and saved(first, 2) == sample(2).heights
+  expect stored(first, 1) is none and stored(first, 2) == sample(2)
 }
 
 fn troubles(tab: BrowserTab) -> List<Text> { tab.texts(css(".trouble p")) }

@@ -5,7 +5,7 @@ import ./chance { Chance }
 import ./measures { are_alike, are_unlike, peak }
 import ./playing {
   ChosenChance, click_skin, grips, hold, is_on, numbers, open_toy, pegs, pick, position, printed,
-  reading, saved,
+  reading, saved, wetness,
 }
 import ./skin { Height }
 
@@ -165,4 +165,31 @@ test "a close look shows its three buttons whole, without scrolling" {
     expect not tab.overflows_horizontally(button)
     expect not tab.bounding_boxes(css(".toast")).any(notice => notice.overlaps(box))
   }
+}
+
+test "a print of thick skin lasts on tomorrow's fingertip, even one that's dry or drying" {
+  set_time_limit(240s)
+  tab = open_toy()
+  tab.type("Thickness", "7")
+  wait(4s)
+  maze = printed(tab)
+  tab.reload()
+  tab.click("Dry")
+  wait(each(200ms, 2s))
+  put_back(tab, 1)
+  wait(2s)
+  expect wetness(tab) == "100% soaked" and not is_on(tab, "Dry") and tab.value("Thickness") == "7"
+  expect are_alike(printed(tab), maze)
+}
+
+test "a tap puts a print back, and touches nothing that was under the button" {
+  set_time_limit(120s)
+  tab = open_toy()
+  tab.resize(1366, 650)
+  wait(1s)
+  maze = printed(tab)
+  pick(tab, ["Pegs", "Pinch"])
+  for button in ["Print 1", "Put it back on"] { tab.tap(button) }
+  expect tab.is_focused(css(".touch")) and grips(tab) == 0 and pegs(tab).is_empty()
+  expect printed(tab) == maze
 }
