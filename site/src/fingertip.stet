@@ -91,6 +91,14 @@ pub fn Fingertip.toggle(edit self, treatment: Treatment) {
 // Takes a print's ridges in place of its own. They'd soon be lost on skin that was drier, or of
 // another thickness, so it takes those to suit.
 pub fn Fingertip.put_back(edit self, print: Print) {
+  claim @skin.heights == print.heights
+  claim identical(@hand, old @hand)
+  claim print.thickness is none or print.thickness == @thickness
+
+  // It's never left on a pad that's too dry to hold it, or to be respaced by the next step.
+  claim @wetness == soaked and @treatment != :drying
+  claim @skin.spaced_for == @thickness
+
   @thickness = print.fitting_thickness() else @thickness
   @skin = Skin { heights: print.heights, spaced_for: @thickness }
   @wetness = soaked

@@ -66,6 +66,12 @@ action warn_of_full_wall(must_go: Int) {
 }
 
 pub fn put_back(key: Str) {
+  // The fingertip is given the print that has this key, and no other.
+  claim before toy.put_back(given) { last find(key) returned found and found == given }
+
+  // It changes and removes no saved print.
+  claim never uses Storage
+
   print = find(key) else return
   toy.put_back(print)
   toasts.show("Print {print.number} is back on the finger.")
