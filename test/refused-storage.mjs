@@ -10,7 +10,6 @@ await withTab(async (tab) => {
   await tab.visit("/");
   await tab.expectTexts(".trouble", warning);
   await tab.click("Press a print");
-  await tab.click("Print 1");
   await tab.download(1);
 
   // The print and the line are both still there once the save has failed.

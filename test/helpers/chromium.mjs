@@ -51,18 +51,27 @@ function startChromium(profile) {
   chromium.stdio[4].setEncoding("utf8").on("data", (text) => {
     const messages = (unread + text).split("\0");
     unread = messages.pop();
-    for (const message of messages.map((json) => JSON.parse(json))) replies.get(message.id)?.(message);
+    for (const message of messages.map((json) => JSON.parse(json))) {
+      replies.get(message.id)?.(message);
+
+      // The player says yes to "Leave site?".
+      if (message.method === "Page.javascriptDialogOpening") {
+        send("Page.handleJavaScriptDialog", { accept: true }, message.sessionId);
+      }
+    }
   });
 
+  async function send(method, params, sessionId) {
+    const id = replies.size + 1;
+    const reply = new Promise((resolve) => replies.set(id, resolve));
+    chromium.stdio[3].write(JSON.stringify({ id, method, params, sessionId }) + "\0");
+    const { result, error } = await Promise.race([reply, exited.then(() => ({ error: "Chromium ended" }))]);
+    assert.equal(error, undefined);
+    return result;
+  }
+
   return {
-    async send(method, params, sessionId) {
-      const id = replies.size + 1;
-      const reply = new Promise((resolve) => replies.set(id, resolve));
-      chromium.stdio[3].write(JSON.stringify({ id, method, params, sessionId }) + "\0");
-      const { result, error } = await Promise.race([reply, exited.then(() => ({ error: "Chromium ended" }))]);
-      assert.equal(error, undefined);
-      return result;
-    },
+    send,
     async stop() {
       chromium.kill();
       await exited;
@@ -92,6 +101,12 @@ class Tab {
     await this.send("Page.navigate", { url: this.host.origin + address });
   }
 
+  async reload() {
+    await this.run("window.isOld = true");
+    await this.send("Page.reload");
+    await expectSoon(() => this.run("!window.isOld && !!document.querySelector('.press:enabled')"), true);
+  }
+
   // Waits for a button that has this text or label, and presses it without moving any pointer.
   click(name) {
     return expectSoon(() => this.run(`{
@@ -102,11 +117,13 @@ class Tab {
     }`), name);
   }
 
-  // Gives the file's bytes. The print's close look has to be open.
+  // Opens a print, and gives the bytes of its download.
   async download(number) {
     const file = path.join(this.downloads, `wrinkle-print-${number}.png`);
+    await this.click(`Print ${number}`);
     await this.click("Download");
     await expectSoon(() => fs.existsSync(file) && fs.readFileSync(file).toString("latin1", 1, 4), "PNG");
+    await this.click("Close");
     const picture = fs.readFileSync(file);
     fs.rmSync(file);
     return picture;
@@ -124,6 +141,7 @@ export async function withTab(play, { preferences = {} } = {}) {
     await chromium.send("Browser.setDownloadBehavior", { behavior: "allow", downloadPath: profile });
     const { targetId } = await chromium.send("Target.createTarget", { url: "about:blank" });
     const { sessionId } = await chromium.send("Target.attachToTarget", { targetId, flatten: true });
+    await chromium.send("Page.enable", {}, sessionId);
     await play(new Tab((method, params) => chromium.send(method, params, sessionId), host, profile));
   } finally {
     await chromium.stop();

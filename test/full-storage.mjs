@@ -1,0 +1,48 @@
+#!/usr/bin/env node
+// Opens the built site in a Chromium that allows it 500,000 bytes. A page test can say that storage
+// is full, but there, throwing a print away makes no room.
+import assert from "node:assert/strict";
+import { sleep, withTab } from "./helpers/chromium.mjs";
+
+const countdown = (from, to) => Array.from({ length: from - to + 1 }, (_, i) => `${from - i}`);
+
+// Presses prints until one can't be saved, dismisses the notices, and gives that print's number.
+async function fillStorage(tab) {
+  await tab.send("Storage.overrideQuotaForOrigin", { origin: tab.host.origin, quotaSize: 500_000 });
+  await tab.visit("/");
+  await tab.expectTexts(".wetness", ["100% soaked"], 120);
+  for (let number = 1; number < 24; number++) {
+    await tab.click("Press a print");
+    await sleep(1000);
+    if ((await tab.texts("body")).some((text) => text.includes("couldn't be saved"))) {
+      await tab.run(`document.querySelectorAll("[role=alert] button, .toast button").forEach((it) => it.click())`);
+      return number;
+    }
+  }
+  assert.fail("storage never filled");
+}
+
+async function throwAway(tab, number) {
+  await tab.click(`Print ${number}`);
+  await tab.click("Throw away");
+}
+
+async function downloads(tab, numbers) {
+  const pictures = [];
+  for (const number of numbers) pictures.push(await tab.download(number));
+  return Buffer.concat(pictures);
+}
+
+// Throwing prints away makes room for the one that couldn't be saved, and for the next.
+await withTab(async (tab) => {
+  const unsaved = await fillStorage(tab);
+  for (const number of [1, 2, 3, 4]) await throwAway(tab, number);
+  await tab.expectTexts(".trouble", [], 60);
+  await tab.click("Press a print");
+  const wall = countdown(unsaved + 1, 5);
+  const pictures = await downloads(tab, wall);
+  await sleep(5000);
+  await tab.reload();
+  assert.deepEqual(await tab.texts(".pinned"), wall);
+  assert.ok(pictures.equals(await downloads(tab, wall)));
+});
