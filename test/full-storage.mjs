@@ -14,17 +14,12 @@ async function fillStorage(tab) {
   for (let number = 1; number < 24; number++) {
     await tab.click("Press a print");
     await sleep(1000);
-    if ((await tab.texts("body")).some((text) => text.includes("couldn't be saved"))) {
-      await tab.run(`document.querySelectorAll("[role=alert] button, .toast button").forEach((it) => it.click())`);
+    if ((await tab.texts(".trouble")).length > 0) {
+      await tab.run(`document.querySelectorAll(".toast button").forEach((button) => button.click())`);
       return number;
     }
   }
   assert.fail("storage never filled");
-}
-
-async function throwAway(tab, number) {
-  await tab.click(`Print ${number}`);
-  await tab.click("Throw away");
 }
 
 async function downloads(tab, numbers) {
@@ -36,7 +31,8 @@ async function downloads(tab, numbers) {
 // Throwing prints away makes room for the one that couldn't be saved, and for the next.
 await withTab(async (tab) => {
   const unsaved = await fillStorage(tab);
-  for (const number of [1, 2, 3, 4]) await throwAway(tab, number);
+  await tab.expectUnsaved(`Print ${unsaved}`);
+  for (const number of [1, 2, 3, 4]) await tab.throwAway(number);
   await tab.expectTexts(".trouble", [], 60);
   await tab.click("Press a print");
   const wall = countdown(unsaved + 1, 5);
@@ -45,4 +41,15 @@ await withTab(async (tab) => {
   await tab.reload();
   assert.deepEqual(await tab.texts(".pinned"), wall);
   assert.ok(pictures.equals(await downloads(tab, wall)));
+});
+
+// Where there's room for just one of two prints, one is saved, and the line names the other.
+await withTab(async (tab) => {
+  const unsaved = await fillStorage(tab);
+  await tab.click("Press a print");
+  await tab.expectUnsaved(`Prints ${unsaved} and ${unsaved + 1}`);
+  await tab.throwAway(1);
+  await tab.expectUnsaved(`Print ${unsaved + 1}`, 60);
+  await tab.reload();
+  assert.deepEqual(await tab.texts(".pinned"), countdown(unsaved, 2));
 });

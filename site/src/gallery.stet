@@ -7,6 +7,7 @@ import ./engine
 import ./grid { height, width }
 import ./print { Print }
 import ./prints
+import ./saving
 import ./stage
 import ./tapping { TapButton }
 
@@ -27,7 +28,7 @@ pub view Gallery() {
   }
 
   <section class="gallery" aria-label="Your prints">
-    <TapButton class="plain big press" disabled={prints.is_loading} on.press={prints.press()}>
+    <TapButton class="plain big press" disabled={saving.is_loading} on.press={prints.press()}>
       <Icon name={icons.stamp}/>
       "Press a print"
     </TapButton>
@@ -39,7 +40,7 @@ pub view Gallery() {
     }
     <ul class="wall" tabindex="-1">
       for key in prints.keys {
-        print = prints.find(key) else continue
+        print = saving.find(key) else continue
         <li>
           <button class="plain pinned" aria-label="Print {print.number}" on.click={@open_key = key}>
             <Inked print={print} zoom={1}/>
@@ -49,7 +50,7 @@ pub view Gallery() {
       }
     </ul>
   </section>
-  if @open_key is some(key) and prints.find(key) is some(print) {
+  if @open_key is some(key) and saving.find(key) is some(print) {
     <CloseLook
       print={print}
       on.close={@open_key = none}
@@ -61,19 +62,33 @@ pub view Gallery() {
 
 // Why the wall may not have all the prints that were pressed.
 view Troubles() {
-  if prints.is_storage_refused {
+  if saving.is_refused {
     <div class="trouble" role="status">
       <p>"This browser can't keep prints. Download any that you want to keep."</p>
     </div>
+  } else if not saving.failed_numbers.is_empty() {
+    <div class="trouble" role="alert"><p>{unsaved_line(saving.failed_numbers)}</p></div>
   }
-  if prints.unreadable_count > 0 {
+  if saving.unreadable_count > 0 {
     <div class="trouble" role="status">
-      <p>"{prints.unreadable_count.with_noun("saved print", "saved prints")} can't be read."</p>
-      <button class="small" on.click={prints.forget_unreadable()}>
-        if prints.unreadable_count == 1 { "Forget it" } else { "Forget them" }
+      <p>"{saving.unreadable_count.with_noun("saved print", "saved prints")} can't be read."</p>
+      <button class="small" on.click={saving.forget_unreadable()}>
+        if saving.unreadable_count == 1 { "Forget it" } else { "Forget them" }
       </button>
     </div>
   }
+}
+
+fn unsaved_line(numbers: [Int]) -> Text {
+  words = numbers.map(number => "{number}")
+  last = words.size - 1
+  (prints_named, them) = if last == 0 {
+    ("Print {words[0]}", "it")
+  } else {
+    ("Prints {words[..last].join(", ")} and {words[last]}", "them")
+  }
+
+  "{prints_named} couldn't be saved. Throw some away to make room, or download {them}."
 }
 
 view CloseLook(print: Print, on.close, on.put_back, on.throw_away) {

@@ -1,49 +1,38 @@
-// The prints that are saved in this browser.
-import storage
+// What a player can do with the wall's prints.
 import widgets/toasts
 import ./chance { Chance }
 import ./print { Print }
+import ./saving
 import ./toy
 
 // All the prints are read each time that the page opens, so there's a limit.
 const most_prints = 24
 
-live saved = storage.records<Print>("prints")
-
 // These aren't given out again, since Undo may bring their prints back.
 var thrown_numbers = List<Int>()
 
-pub live is_loading = @saved.is_loading
-pub live is_storage_refused = @saved.is_unavailable
-pub live unreadable_count = @saved.unreadable.size
-
 // The newest is first. Two tabs can give out the same number, so the key settles a tie.
-pub live keys = @saved.all.keys().sorted_by(key => (@saved.all[key].number, key[..])).reversed()
-
-pub fn find(key: Str) -> Print? { @saved.all.get(key) }
-
-// This is apart so that a claim can name it, which it can't do with the storage's own `set`.
-fn save_new(print: Print) { @saved.set(Chance.new_key(), print) }
+pub live keys = saving.numbers.keys().sorted_by(key => (saving.numbers[key], key[..])).reversed()
 
 pub fn press() {
-  claim never uses save_new except [take_print]
+  claim never uses saving.add except [take_print]
 
-  if @is_loading { return }
+  if saving.is_loading { return }
 
   // Undo, or another tab, can take the wall past its limit.
-  must_go = @saved.all.size + 1 - most_prints
+  must_go = @keys.size + 1 - most_prints
   if must_go > 0 { warn_of_full_wall(must_go) } else { announce(take_print()) }
 }
 
 // Returns its number.
 fn take_print() -> Int {
   // What's saved has every height of the skin.
-  claim before save_new(print) {
+  claim before saving.add(_, print) {
     last toy.skin() returned skin and print.heights == skin.heights
   }
 
-  print = Print.of(toy.skin(), @saved.all.map((_, other) => other.number) + @thrown_numbers)
-  save_new(print)
+  print = Print.of(toy.skin(), saving.numbers.values() + @thrown_numbers)
+  saving.add(Chance.new_key(), print)
   print.number
 }
 
@@ -67,12 +56,14 @@ action warn_of_full_wall(must_go: Int) {
 
 pub fn put_back(key: Str) {
   // The fingertip is given the print that has this key, and no other.
-  claim before toy.put_back(given) { last find(key) returned found and found == given }
+  claim before toy.put_back(given) { last saving.find(key) returned found and found == given }
 
   // It changes and removes no saved print.
   claim never uses Storage
+  claim never uses saving.add
+  claim never uses saving.remove
 
-  print = find(key) else return
+  print = saving.find(key) else return
   toy.put_back(print)
   toasts.show("Print {print.number} is back on the finger.")
 
@@ -84,14 +75,10 @@ pub fn put_back(key: Str) {
 pub action throw_away(key: Text) {
   overlap if running
 
-  print = find(key) else return
-  @saved.remove(key)
+  print = saving.find(key) else return
+  saving.remove(key)
   @thrown_numbers.push(print.number)
   if await toasts.show_with_button("You threw print {print.number} away.", "Undo") {
-    @saved.set(key, print)
+    saving.add(key, print)
   }
-}
-
-pub fn forget_unreadable() {
-  for key in copy @saved.unreadable { @saved.remove(key) }
 }

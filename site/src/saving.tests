@@ -1,14 +1,14 @@
 // Prints, while the browser's storage fills up and empties.
 import json
 import random
-import test_tabs { BrowserTab, css, in_row, wait }
+import test_tabs { BrowserTab, css, role, wait }
 import ./chance { Chance }
-import ./playing { ChosenChance, numbers, open_toy }
+import ./playing { ChosenChance, numbers, open_toy, saved }
 import ./print { Print }
 
 with test_tabs, Chance = ChosenChance {}
 
-// A hidden tab has no frames, so it's quick to wait in, and its skin keeps the same ridges.
+// A hidden tab has no frames, so it's quick to wait in.
 fn wait_unseen(tab: BrowserTab, time: Duration) {
   tab.hide()
   wait(time)
@@ -20,14 +20,119 @@ fn throw_out(tab: BrowserTab, number: Int) {
   tab.press_in("Throw away", "enter")
 }
 
+fn lines(tab: BrowserTab) -> List<Text> { tab.texts(css(".trouble")) }
+
 // The numbers that the lines by the wall give.
 fn named(tab: BrowserTab) -> List<Int> {
-  words = tab.texts(css(".trouble")).join(" ").replace(",", " ")
+  words = lines(tab).join(" ").replace(",", " ")
   words.words().list().filter_map(word => word.to_int())
 }
 
 fn stored_number(tab: BrowserTab, key: Int) -> Int? {
   json.decode<Print>((try tab.stored_file("prints/{key}")).text()).number
+}
+
+// No time passes, so the new print has the heights of the old one.
+fn press_copy_of(tab: BrowserTab, number: Int) {
+  tab.press_in("Print {number}", "enter")
+  tab.press_in("Put it back on", "enter")
+  tab.press("p")
+}
+
+// Prints 1 to 6 are saved, and 7, which is a copy of 6, isn't. Its warning has been dismissed.
+fn open_full_toy() -> BrowserTab {
+  tab = open_toy()
+  for _ in 0..6 {
+    wait(300ms)
+    tab.press("p")
+  }
+
+  wait_unseen(tab, 3s)
+  tab.set_storage_full(true)
+  press_copy_of(tab, 6)
+  wait_unseen(tab, 100ms)
+  tab.press_in("OK", "enter")
+  tab
+}
+
+test "a print that couldn't be saved is named until there's room, and is then saved whole" {
+  set_time_limit(120s)
+  tab = open_full_toy()
+  expect lines(tab) == ["Print 7 couldn't be saved. Throw some away to make room, or download it."]
+  expect tab.count(css(".trouble button")) == 0
+  (fifth, sixth) = (saved(tab, 5), saved(tab, 6))
+  for number in 1..=4 { throw_out(tab, number) }
+  tab.set_storage_full(false)
+  wait_unseen(tab, 1m)
+  expect lines(tab).is_empty()
+  press_copy_of(tab, 5)
+  wait(5s)
+  tab.reload()
+  expect numbers(tab) == ["8", "7", "6", "5"] and tab.browser_messages().is_empty()
+  expect [5, 6, 7, 8].map(number => saved(tab, number)) == [fifth, sixth, sixth, fifth]
+  expect fifth != sixth
+}
+
+test "prints that can't be saved stay named, can be downloaded, and go without harming the rest" {
+  set_time_limit(120s)
+  tab = open_full_toy()
+  kept = List.filled_by(6, i => saved(tab, i + 1))
+  tab.press("p")
+  wait_unseen(tab, 100ms)
+  tab.press_in("OK", "enter")
+
+  // The tries that fail meanwhile bring up no notice, and don't disturb the line.
+  line = "Prints 7 and 8 couldn't be saved. Throw some away to make room, or download them."
+  always(
+    () => lines(tab) == [line] and tab.count(css(".toast[data-kind=error]")) == 0,
+    () => { wait_unseen(tab, 1m) },
+  )
+
+  tab.click("Print 8")
+  wait(100ms)
+  tab.click("Download")
+  wait(100ms)
+  expect tab.downloads().map(file => file.name) == ["wrinkle-print-8.png"]
+  tab.press("escape")
+  for number in [7, 8] { throw_out(tab, number) }
+  expect lines(tab).is_empty()
+  wait(5s)
+  tab.reload()
+  expect numbers(tab) == ["6", "5", "4", "3", "2", "1"] and lines(tab).is_empty()
+  expect List.filled_by(6, i => saved(tab, i + 1)) == kept and tab.browser_messages().is_empty()
+}
+
+test "prints that can't be saved take their places on the wall, and the browser asks before they go" {
+  set_time_limit(120s)
+  tab = open_full_toy()
+  for _ in 0..18 { tab.press("p") }
+  wait_unseen(tab, 1s)
+  expect numbers(tab).size == 24 and named(tab) == List.filled_by(18, i => 7 + i)
+  expect tab.has_text(css(".trouble"), "Prints 7, 8, 9,") and tab.is_visible(role(:alert))
+  tab.reload()
+  expect tab.browser_messages() == ["Leave site?"]
+}
+
+test "each of two tabs names its own unsaved print, and both get both once there's room" {
+  set_time_limit(120s)
+  (first, second) = (open_toy(), open_toy())
+  first.press("p")
+  wait(200ms)
+  for tab in [first, second] { tab.set_storage_full(true) }
+  for tab in [first, second] { tab.press("p") }
+  wait(200ms)
+  for tab in [first, second] {
+    expect numbers(tab) == ["2", "1"] and named(tab) == [2]
+    tab.set_storage_full(false)
+  }
+
+  throw_out(second, 1)
+  for tab in [first, second] { tab.hide() }
+  wait(1m)
+  for tab in [first, second] {
+    tab.show()
+    expect numbers(tab) == ["2", "2"] and lines(tab).is_empty()
+  }
 }
 
 type Deed = press | throw_oldest | throw_newest | undo | fill | make_room | pause
@@ -56,7 +161,7 @@ fn Wall.play(edit self, tab: BrowserTab, deed: Deed) {
     }
     :undo => {
       number = @thrown.pop() else return
-      tab.press_in(in_row("You threw print {number} away.", "Undo"), "enter")
+      tab.press_in(css(".toast:nth-child(1 of [data-kind=info]) button", text: "Undo"), "enter")
       @hanging.push(number)
     }
     :fill => {
@@ -79,7 +184,7 @@ fn Wall.expect_no_surprise(self, tab: BrowserTab) {
   stored = List.filled_by(@pressed, i => i + 1).filter_map(key => stored_number(tab, key))
   expect numbers(tab) == hanging.reversed().map(number => "{number}")
   expect (stored + named(tab)).sorted() == hanging
-  if not @is_full { expect stored == hanging and tab.count(css(".trouble")) == 0 }
+  if not @is_full { expect stored == hanging and lines(tab).is_empty() }
 }
 
 test "whatever is done as storage fills and empties, a reload loses only the prints that are named" {

@@ -43,7 +43,7 @@ function startChromium(profile) {
     ["--headless", ...sandbox, "--remote-debugging-pipe", `--user-data-dir=${profile}`],
     { stdio: ["ignore", "ignore", "ignore", "pipe", "pipe"], timeout: 500_000 },
   );
-  const exited = once(chromium, "exit");
+  const exited = once(chromium, "close");
 
   // Each message of the DevTools protocol is JSON that ends in a zero byte.
   const replies = new Map();
@@ -117,6 +117,17 @@ class Tab {
     }`), name);
   }
 
+  async throwAway(number) {
+    await this.click(`Print ${number}`);
+    await this.click("Throw away");
+  }
+
+  // Waits for the only line by the wall to name these, such as "Prints 7 and 8".
+  expectUnsaved(prints, seconds) {
+    const named = async () => (await this.texts(".trouble")).map((line) => line.split(" couldn't be saved.")[0]);
+    return expectSoon(named, [prints], seconds);
+  }
+
   // Opens a print, and gives the bytes of its download.
   async download(number) {
     const file = path.join(this.downloads, `wrinkle-print-${number}.png`);
@@ -146,6 +157,6 @@ export async function withTab(play, { preferences = {} } = {}) {
   } finally {
     await chromium.stop();
     host.stop();
-    fs.rmSync(profile, { recursive: true, force: true, maxRetries: 10 });
+    await fs.promises.rm(profile, { recursive: true, force: true, maxRetries: 10 });
   }
 }
