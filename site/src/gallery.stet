@@ -3,6 +3,7 @@ import browser
 import icons { Icon }
 import worker
 import widgets/dialog
+import ./closing { ClosingButton }
 import ./engine
 import ./grid { height, width }
 import ./print { Print }
@@ -107,17 +108,20 @@ view CloseLook(print: Print, on.close, on.put_back, on.throw_away) {
   >
     <header>
       <h2>"Print {print.number}"</h2>
-      <button class="ghost icon" aria-label="Close" on.click={on.close()}>
+      <ClosingButton class="ghost icon" aria-label="Close" on.press={on.close()}>
         <Icon name={icons.x}/>
-      </button>
+      </ClosingButton>
     </header>
     <Inked print={print} zoom={4} on.ready={@picture = value}/>
     <footer>
-      <button class="put-back" on.click={on.put_back()}>
+      <ClosingButton class="put-back" on.press={on.put_back()}>
         <Icon name={icons.fingerprint}/>
         "Put it back on"
-      </button>
-      <button on.click={on.throw_away()}><Icon name={icons.trash}/>"Throw away"</button>
+      </ClosingButton>
+      <ClosingButton on.press={on.throw_away()}>
+        <Icon name={icons.trash}/>
+        "Throw away"
+      </ClosingButton>
       <button class="primary" disabled={@picture is none} on.click={await download()}>
         <Icon name={icons.download}/>
         "Download"

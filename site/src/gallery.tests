@@ -9,9 +9,10 @@ fn inked_along(tab: BrowserTab, y: Int, columns: [Int]) -> List<Bool> {
   columns.map(x => tab.color_at(css("dialog canvas"), F64(x) * scale, F64(y) * scale).g < 150)
 }
 
+// Any sooner, a click on the button that closed the last one would be ignored.
 fn open_print(tab: BrowserTab, name: Str) {
   tab.click(name)
-  wait(100ms)
+  wait(510ms)
 }
 
 test "a print has the ridges that were showing, even after drying and a reload" {

@@ -2,6 +2,7 @@
 import icons { Icon }
 import widgets/dialog
 import widgets/shortcuts
+import ./closing { ClosingButton }
 import ./commands
 
 pub view Help() {
@@ -15,9 +16,9 @@ pub view Help() {
     <dialog.Dialog class="help" aria-labelledby="help-title" on.close={@is_open = false}>
       <header>
         <h2 id="help-title">"Why does it wrinkle?"</h2>
-        <button class="ghost icon" aria-label="Close" on.click={@is_open = false}>
+        <ClosingButton class="ghost icon" aria-label="Close" on.press={@is_open = false}>
           <Icon name={icons.x}/>
-        </button>
+        </ClosingButton>
       </header>
       <Explanation/>
     </dialog.Dialog>

@@ -52,9 +52,10 @@ fn shows(tab: BrowserTab, canvas: Str, print: Print) -> Bool {
 
 fn thumbnail(number: Int) -> Text { css("[aria-label='Print {number}'] canvas") }
 
+// Any sooner, a click on the button that closed the last one would be ignored.
 fn look_at(tab: BrowserTab, number: Int) {
   tab.click("Print {number}")
-  wait(100ms)
+  wait(510ms)
 }
 
 fn throw_out(tab: BrowserTab, number: Int) {
@@ -132,6 +133,7 @@ test "two tabs that press, throw away and undo at once change no other print" {
 // No time passes, so the new print has the very heights that went back on.
 fn put_back_and_print(tab: BrowserTab, pinned: Str, key: Int) -> List<Height> {
   tab.click(pinned)
+  wait(510ms)
   tab.click("Put it back on")
   tab.press("p")
   wait(100ms)
