@@ -24,6 +24,10 @@ const types = { ".html": "text/html", ".js": "text/javascript", ".css": "text/cs
 
 async function startHost() {
   const server = http.createServer((request, response) => {
+    if (request.url === "/elsewhere") {
+      return response.writeHead(200, { "content-type": "text/html" }).end("<!doctype html><h1>Elsewhere</h1>");
+    }
+
     const file = path.join(process.env.SITE, request.url === "/" ? "index.html" : request.url);
     if (!fs.existsSync(file)) return response.writeHead(404).end();
     response.writeHead(200, { "content-type": types[path.extname(file)] ?? "" }).end(fs.readFileSync(file));
