@@ -11,14 +11,17 @@ const space = (tab, type) => tab.send("Input.dispatchKeyEvent", { type, key: " "
 const holders = {
   mouse: {
     down: (tab, at) => mouse(tab, "mousePressed", at),
+    move: (tab, at) => mouse(tab, "mouseMoved", at),
     up: (tab, at) => mouse(tab, "mouseReleased", at),
   },
   finger: {
     down: (tab, at) => touch(tab, "touchStart", [at]),
+    move: (tab, at) => touch(tab, "touchMove", [at]),
     up: (tab) => touch(tab, "touchEnd", []),
   },
   space: {
     down: (tab) => tab.run("document.querySelector('#skin').focus()").then(() => space(tab, "keyDown")),
+    move: async () => {},
     up: (tab) => space(tab, "keyUp"),
   },
 };
@@ -67,5 +70,73 @@ await withTab(async (tab) => {
     await tab.click("Dry");
     await tab.expectTexts(".reading > *", ["Squeezed 0.0%", "Not buckling"]);
     await expectSoon(() => levels(tab), [22]);
+  }
+});
+
+// Each of these leaves the page, and comes back to it.
+const outings = {
+  async backAndForward(tab) {
+    await goBy(tab, -1, "Elsewhere");
+    await goBy(tab, 1, "Bath Wrinkles");
+  },
+  async anotherPage(tab) {
+    await tab.visit("/elsewhere");
+    await tab.expectTexts("h1", ["Elsewhere"]);
+    await goBy(tab, -1, "Bath Wrinkles");
+  },
+  async anotherTab(tab) {
+    const { targetId } = await tab.send("Target.createTarget", { url: "about:blank" });
+    await expectSoon(() => tab.run("document.hidden"), true);
+    await tab.send("Page.bringToFront");
+    await tab.send("Target.closeTarget", { targetId });
+  },
+  async minimized(tab) {
+    const { windowId } = await tab.send("Browser.getWindowForTarget");
+    await tab.send("Browser.setWindowBounds", { windowId, bounds: { windowState: "minimized" } });
+    await expectSoon(() => tab.run("document.hidden"), true);
+    await tab.send("Browser.setWindowBounds", { windowId, bounds: { windowState: "normal" } });
+  },
+};
+
+const middle = (tab, selector) => tab.run(`{
+  const { x, y, width, height } = document.querySelector("${selector}").getBoundingClientRect();
+  ({ x: x + width / 2, y: y + height / 2 });
+}`);
+
+// Where each grip, peg and lamp is, and what's on the wall.
+const scene = (tab) => tab.run(`[...document.querySelectorAll(".mark, .peg, .lamp, .pinned")]
+  .map((element) => element.getAttribute("class") + " " + element.getAttribute("transform"))`);
+
+// What can be held, by whom, and how far they go on to move it. Moving would cancel a button's tap.
+const holds = [
+  { thing: "#skin", by: ["mouse", "finger", "space"], stride: 30 },
+  { thing: ".lamp .bulb", by: ["mouse", "finger"], stride: 30 },
+  { thing: ".peg .head", by: ["mouse", "finger"], stride: 30 },
+  { thing: ".press", by: ["finger"], stride: 0 },
+];
+
+// However the page was left, whoever was holding anything has lost it, even if they never let go.
+await withTab(async (tab) => {
+  await openToy(tab);
+  await tab.click("Small");
+  const pegPlace = await place(tab, 66, 70);
+  await holders.mouse.down(tab, pegPlace);
+  await holders.mouse.up(tab, pegPlace);
+  await expectSoon(() => count(tab, ".peg"), 1);
+  const before = await scene(tab);
+  for (const [way, outing] of Object.entries(outings)) {
+    for (const { thing, by, stride } of holds) {
+      for (const name of by) {
+        const at = await middle(tab, thing);
+        const to = { x: at.x + stride, y: at.y };
+        await holders[name].down(tab, at);
+        await outing(tab);
+        await expectSoon(() => tab.run("window.isKept && !document.hidden"), true);
+        await holders[name].move(tab, to);
+        await holders[name].up(tab, to);
+        await sleep(100);
+        assert.deepEqual(await scene(tab), before, `${thing} by ${name}, after ${way}: ${await scene(tab)}`);
+      }
+    }
   }
 });
