@@ -1,6 +1,7 @@
 // A button that answers a finger while others are down. The browser sends a click only for a lone
 // finger, so this follows each finger itself, and leaves clicks to the mouse and the keyboard.
 import browser
+import ./leaving { wait_until_left }
 
 pub view TapButton(children: view(), on.press, ...button) {
   // The fingers that came down on the button, and haven't lifted.
@@ -23,10 +24,10 @@ pub view TapButton(children: view(), on.press, ...button) {
 
   fn forget(finger: Int) { @fingers.retain(other => other != finger) }
 
-  // Leaving the window interrupts a touch, as it does a grip.
+  // Leaving the page interrupts a touch, as it does a grip.
   task forget_on_leaving {
     loop {
-      await Window.wait_for(["blur"])
+      await wait_until_left()
       @fingers.clear()
     }
   }

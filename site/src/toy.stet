@@ -6,6 +6,7 @@ import ./engine
 import ./fingertip { Fingertip, Treatment, steps_per_second }
 import ./grip { GripSize, PegNumber, Tool, peg_count }
 import ./lamp { Lamp }
+import ./leaving { wait_until_left }
 import ./portrait { Scene, Tone }
 import ./print { Print }
 import ./skin { Skin, Thickness }
@@ -89,10 +90,9 @@ pub fn release(pointer: Int) {
   @finger.hand.release(pointer)
 }
 
-// A button or a key that's let go in another window is never reported.
 task let_go_on_leaving {
   loop {
-    await Window.wait_for(["blur"])
+    await wait_until_left()
     @lamp_holder = none
     @finger.hand.release_all()
   }
