@@ -269,3 +269,28 @@ test "ridges that are put back where there's no pad fade away" {
   fingertip.advance(50)
   expect every cell in 0..cell_count { padding[cell] > 0 or fingertip.skin.heights[cell] == 0 }
 }
+
+test "a twist that was printed while it was held goes back only where the skin is past its limit" {
+  set_time_limit(120s)
+  var fingertip = soaked_fingertip()
+  fingertip.hand.press(1, :twist, pad_center)
+  fingertip.advance(3 * steps_per_second)
+  print = Print.of(fingertip.skin, [])
+  fingertip.hand.release_all()
+  fingertip.toggle(:drying)
+  fingertip.advance(191)
+  expect fingertip.skin.is_smooth()
+
+  fingertip.put_back(print)
+  var left_out = 0
+  for cell, height in fingertip.skin.heights {
+    // A soaked pad squeezes by 10% where it's deepest, so by over 4% where it's over 102 of 255.
+    if padding[cell] == 102 { continue }
+    expect height == (if padding[cell] > 102 { print.heights[cell] } else { 0 })
+    left_out += Int(height != print.heights[cell])
+  }
+
+  expect left_out > 300
+  fingertip.advance(2 * steps_per_second)
+  expect are_alike(fingertip.skin.heights, print.heights)
+}
