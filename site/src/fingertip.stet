@@ -91,6 +91,11 @@ pub fn Fingertip.toggle(edit self, treatment: Treatment) {
 // Takes a print's ridges in place of its own. They'd soon be lost on skin that was drier, or of
 // another thickness, so it takes those to suit.
 pub fn Fingertip.put_back(edit self, print: Print) {
+  // Like a step, it raises no wrinkle where the pad and the hand don't squeeze by more than 4%, and
+  // none while the gauge says that nothing is buckling.
+  claim every cell in 0..cell_count { @load()[cell].greatest() > 0.04 or @skin.heights[cell] == 0 }
+  claim @hardest_squeeze > 0.04 or @skin.is_smooth()
+
   claim @skin.heights == print.heights
   claim identical(@hand, old @hand)
   claim print.thickness is none or print.thickness == @thickness
