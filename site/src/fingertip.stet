@@ -88,15 +88,19 @@ pub fn Fingertip.toggle(edit self, treatment: Treatment) {
   if @treatment == :soaking { @seed = @seed +% 1 }
 }
 
-// Takes a print's ridges in place of its own. They'd soon be lost on skin that was drier, or of
-// another thickness, so it takes those to suit.
+// Takes a print's ridges in place of its own, wherever it's squeezed enough to buckle. They'd soon
+// be lost on skin that was drier, or of another thickness, so it takes those to suit.
 pub fn Fingertip.put_back(edit self, print: Print) {
   // Like a step, it raises no wrinkle where the pad and the hand don't squeeze by more than 4%, and
   // none while the gauge says that nothing is buckling.
   claim every cell in 0..cell_count { @load()[cell].greatest() > 0.04 or @skin.heights[cell] == 0 }
   claim @hardest_squeeze > 0.04 or @skin.is_smooth()
 
-  claim @skin.heights == print.heights
+  // Everywhere else, it has the print's height exactly.
+  claim every cell in 0..cell_count {
+    if @load()[cell].greatest() > 0.04 { @skin.heights[cell] == print.heights[cell] }
+  }
+
   claim identical(@hand, old @hand)
   claim print.thickness is none or print.thickness == @thickness
 
@@ -105,9 +109,15 @@ pub fn Fingertip.put_back(edit self, print: Print) {
   claim @skin.spaced_for == @thickness
 
   @thickness = print.fitting_thickness() else @thickness
-  @skin = Skin { heights: print.heights, spaced_for: @thickness }
   @wetness = soaked
   @treatment = :resting
+  load = @load()
+  @skin = Skin { heights: print.heights, spaced_for: @thickness }
+  for cell, spot in load {
+    if not spot.buckles() { @skin.heights[cell] = 0 }
+  }
+
+  @hardest_squeeze = hardest_of(load)
 }
 
 // Soaking and drying stop by themselves when they're done.

@@ -2,7 +2,7 @@ import math { tau }
 import shading { direction, vec2 }
 import ./grid { index_of, pad_center }
 import ./grip { Tool }
-import ./measures { are_alike, grain_near, measured_spacing, peak }
+import ./measures { are_alike, differences, grain_near, measured_spacing, on_soaked_pad, peak }
 import ./skin { thickest, thinnest }
 
 fn soaked_fingertip() -> Fingertip {
@@ -263,10 +263,10 @@ test "an older print that's blank wipes the skin, and leaves the thickness alone
   expect fingertip.skin.is_smooth() and fingertip.thickness == 5
 }
 
-test "ridges that are put back where there's no pad fade away" {
+test "no ridge is put back where there's no pad, and none grows there afterwards" {
   var fingertip = Fingertip {}
   fingertip.put_back(Print { number: 1, heights: List.filled(cell_count, tallest) })
-  fingertip.advance(50)
+  fingertip.advance(each(0, 50))
   expect every cell in 0..cell_count { padding[cell] > 0 or fingertip.skin.heights[cell] == 0 }
 }
 
@@ -282,15 +282,21 @@ test "a twist that was printed while it was held goes back only where the skin i
   expect fingertip.skin.is_smooth()
 
   fingertip.put_back(print)
-  var left_out = 0
-  for cell, height in fingertip.skin.heights {
-    // A soaked pad squeezes by 10% where it's deepest, so by over 4% where it's over 102 of 255.
-    if padding[cell] == 102 { continue }
-    expect height == (if padding[cell] > 102 { print.heights[cell] } else { 0 })
-    left_out += Int(height != print.heights[cell])
-  }
-
-  expect left_out > 300
+  expect fingertip.skin.heights == on_soaked_pad(print.heights)
+  expect differences(fingertip.skin.heights, print.heights) > 300
   fingertip.advance(2 * steps_per_second)
   expect are_alike(fingertip.skin.heights, print.heights)
+}
+
+test "under the peg that it was printed with, all of a twist goes back" {
+  set_time_limit(120s)
+  var fingertip = soaked_fingertip()
+  fingertip.hand.press(1, :twist, pad_center)
+  _ = fingertip.hand.lift(1, true)
+  fingertip.advance(3 * steps_per_second)
+  print = Print.of(fingertip.skin, [])
+  fingertip.toggle(:drying)
+  fingertip.advance(100)
+  fingertip.put_back(print)
+  expect fingertip.skin.heights == print.heights and print.heights != on_soaked_pad(print.heights)
 }

@@ -1,7 +1,7 @@
 // Ways to read a pattern off a grid of heights, which share no code with the simulation.
 import math { pi, tau }
 import shading { Vec2, direction, vec2 }
-import ./grid { cell_count, index_of, place_of }
+import ./grid { cell_count, index_of, padding, place_of }
 import ./skin { Height }
 
 // Which way the ridges run near a point. The angle is in degrees clockwise from level, from 0 to
@@ -71,6 +71,17 @@ fn dot(a: [F64], b: [F64]) -> F64 { List.filled_by(a.size, i => a[i] * b[i]).sum
 
 pub fn are_alike(first: [Height], second: [Height]) -> Bool { correlation(first, second) > 0.95 }
 pub fn are_unlike(first: [Height], second: [Height]) -> Bool { correlation(first, second) < 0.5 }
+
+// What's left of these heights where soaking alone passes the limit. It squeezes the deepest pad,
+// of 255, by 10%. At 102, rounding takes that a hair past 4%.
+pub fn on_soaked_pad(heights: [Height]) -> List<Height> {
+  List.filled_by(cell_count, cell => if padding[cell] >= 102 { heights[cell] } else { 0 })
+}
+
+// How many cells differ.
+pub fn differences(first: [Height], second: [Height]) -> Int {
+  List.filled_by(cell_count, cell => Int(first[cell] != second[cell])).sum()
+}
 
 // How far it is from a point to the furthest cell that isn't flat.
 pub fn wrinkled_radius(heights: [Height], center: Vec2) -> F32 {

@@ -3,6 +3,7 @@ import json
 import test_tabs { BrowserTab, css, wait }
 import ./grid { cell_count, height, index_of, width }
 import ./ink { inked }
+import ./measures { on_soaked_pad }
 import ./playing { ChosenChance, numbers, open_toy, saved }
 import ./png { read_png }
 import ./skin { Height }
@@ -140,7 +141,7 @@ fn put_back_and_print(tab: BrowserTab, pinned: Str, key: Int) -> List<Height> {
   saved(tab, key)
 }
 
-test "each print puts back every height of its own, even if another has the same number"
+test "each print puts back its own heights, even if another has the same number"
     with Chance = ChosenChance {} {
   set_time_limit(120s)
   tab = open_wall()
@@ -150,7 +151,7 @@ test "each print puts back every height of its own, even if another has the same
   expect numbers(tab) == ["3", "2", "2", "1"]
   for i, print in [sample(1), sample(2), twin, sample(3)] {
     pinned = css(".wall li:nth-last-child({i + 1}) button")
-    expect put_back_and_print(tab, pinned, i + 1) == print.heights
+    expect put_back_and_print(tab, pinned, i + 1) == on_soaked_pad(print.heights)
   }
 
   for number in 1..=3 {
@@ -170,7 +171,10 @@ test "two tabs put back their own prints, and one that's then thrown away stays 
   for button in ["Print 1", "Throw away"] { second.click(button) }
   for tab in [first, second] { tab.press("p") }
   wait(200ms)
-  expect saved(first, 1) == sample(1).heights and saved(first, 2) == sample(2).heights
+  for number in [1, 2] {
+    expect saved(first, number) == on_soaked_pad(sample(number).heights)
+  }
+
   expect stored(first, 1) is none and stored(first, 2) == sample(2)
 }
 

@@ -2,7 +2,7 @@
 import json
 import test_tabs { BrowserTab, css, role, wait }
 import ./chance { Chance }
-import ./measures { are_alike, are_unlike, peak }
+import ./measures { are_alike, are_unlike, differences, on_soaked_pad, peak }
 import ./playing {
   ChosenChance, click_skin, grips, hold, is_on, numbers, open_toy, pegs, pick, position, printed,
   reading, saved, wetness,
@@ -192,4 +192,30 @@ test "a tap puts a print back, and touches nothing that was under the button" {
   for button in ["Print 1", "Put it back on"] { tab.tap(button) }
   expect tab.is_focused(css(".touch")) and grips(tab) == 0 and pegs(tab).is_empty()
   expect printed(tab) == maze
+}
+
+test "on a finger that has dried smooth, a spiral goes back whole, but a held twist loses its rim" {
+  set_time_limit(240s)
+  is_held = each(false, true)
+  tab = open_toy()
+  wait(3500ms)
+  if is_held {
+    hold(tab, "Twist")
+    wait(3s)
+  } else {
+    work(tab, "Twist")
+  }
+
+  print = printed(tab)
+  if is_held { tab.pointer_up() }
+  tab.click("Dry")
+  wait(6400ms)
+  expect peak(printed(tab)) == 0
+  put_back(tab, 1)
+  expect reading(tab) == ["Squeezed 10.0%", "Buckling!"]
+  skin = printed(tab)
+  expect skin == on_soaked_pad(print)
+  expect if is_held { differences(skin, print) > 300 } else { skin == print }
+  wait(1900ms)
+  expect are_alike(printed(tab), print) and saved(tab, 1) == print
 }
