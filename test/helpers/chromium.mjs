@@ -30,11 +30,14 @@ async function startHost() {
 
     const file = path.join(process.env.SITE, request.url === "/" ? "index.html" : request.url);
     if (!fs.existsSync(file)) return response.writeHead(404).end();
-    response.writeHead(200, { "content-type": types[path.extname(file)] ?? "" }).end(fs.readFileSync(file));
+    const headers = { "content-type": types[path.extname(file)] ?? "", "cache-control": "no-cache" };
+    response.writeHead(200, headers).end(fs.readFileSync(file));
   });
   await once(server.listen(0, "127.0.0.1"), "listening");
+  const { port } = server.address();
   return {
-    origin: `http://127.0.0.1:${server.address().port}`,
+    origin: `http://127.0.0.1:${port}`,
+    restart: () => once(server.listen(port, "127.0.0.1"), "listening"),
     stop: () => server.close().closeAllConnections(),
   };
 }
