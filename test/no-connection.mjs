@@ -1,7 +1,7 @@
 #!/usr/bin/env node
 // Plays the built site once its host has gone. A page test has no real workers, and no cache.
 import assert from "node:assert/strict";
-import { expectSoon, withTab } from "./helpers/chromium.mjs";
+import { expectSoon, sleep, withTab } from "./helpers/chromium.mjs";
 
 // Whether each canvas has been painted. One that hasn't is transparent.
 const painted = (tab, selector) => tab.run(`[...document.querySelectorAll("${selector}")].map((canvas) =>
@@ -28,4 +28,32 @@ await withTab(async (tab) => {
   await tab.host.restart();
   await tab.reload();
   assert.ok(picture.equals(await tab.download(1)));
+});
+
+// However slowly its files come, the page has them all before the fingertip shows, and asks for no
+// more. Each reply is slower than the last, so that two that are asked for together come apart.
+await withTab(async (tab) => {
+  let replies = 0;
+  const late = [];
+  tab.host.onRequest = async (address) => {
+    await sleep(300 * replies++);
+    if (address.startsWith("/assets/") && (await painted(tab, ".finger"))[0]) late.push(address);
+  };
+  await openToy(tab);
+
+  // Every button is pressed, and the wall is filled. The browser's idle workers end in ten seconds.
+  for (const pause of [0, 11_000]) {
+    await sleep(pause);
+    for (let prints = 0; prints < 12; prints++) await tab.click("Press a print");
+    await tab.download(1);
+    await tab.click("Print 2");
+    await tab.click("Put it back on");
+    await tab.throwAway(3);
+    await tab.click("Undo");
+    await tab.run(`document.querySelectorAll(".left button").forEach((button) => button.click())`);
+    await tab.click("Close");
+  }
+
+  await expectSoon(() => painted(tab, ".pinned canvas"), Array(24).fill(true));
+  assert.deepEqual(late, []);
 });

@@ -23,7 +23,8 @@ export async function expectSoon(question, expected, seconds = 30) {
 const types = { ".html": "text/html", ".js": "text/javascript", ".css": "text/css", ".wasm": "application/wasm" };
 
 async function startHost() {
-  const server = http.createServer((request, response) => {
+  const server = http.createServer(async (request, response) => {
+    await host.onRequest(request.url);
     if (request.url === "/elsewhere") {
       return response.writeHead(200, { "content-type": "text/html" }).end("<!doctype html><h1>Elsewhere</h1>");
     }
@@ -35,11 +36,14 @@ async function startHost() {
   });
   await once(server.listen(0, "127.0.0.1"), "listening");
   const { port } = server.address();
-  return {
+  const host = {
     origin: `http://127.0.0.1:${port}`,
+    // A script may replace this. The reply waits for it.
+    onRequest: async (address) => {},
     restart: () => once(server.listen(port, "127.0.0.1"), "listening"),
     stop: () => server.close().closeAllConnections(),
   };
+  return host;
 }
 
 function startChromium(profile) {
