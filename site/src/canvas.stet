@@ -1,6 +1,7 @@
 import browser
 import worker
 import ./engine
+import ./inking
 import ./portrait { Scene, pixels_across, pixels_down }
 import ./toy
 
@@ -19,6 +20,9 @@ pub view FingerCanvas() {
 fn keep_painted(canvas: HTMLCanvasElement) {
   pen = canvas.get_context("2d") else return
   var studio = await worker.keep(() => engine.new_painter()) else panic("the painter didn't load")
+
+  // Once the fingertip shows, the toy needs no connection.
+  await until inking.is_ready
   image = ImageData(pixels_across, pixels_down)
   var painted: Scene? = none
   loop {

@@ -1,11 +1,10 @@
 // The wall of prints, and a close look at one of them.
 import browser
 import icons { Icon }
-import worker
 import widgets/dialog
 import ./closing { ClosingButton }
-import ./engine
 import ./grid { height, width }
+import ./inking
 import ./print { Print }
 import ./prints
 import ./saving
@@ -133,9 +132,7 @@ view CloseLook(print: Print, on.close, on.put_back, on.throw_away) {
 // A print never changes, so it's painted once.
 view Inked(print: Print, zoom: Size, on.ready: HTMLCanvasElement) {
   fn paint(canvas: HTMLCanvasElement) {
-    pen = canvas.get_context("2d") else return
-    pixels = await pixels_of(print, zoom)
-    pen.put_image_data(ImageData(Uint8ClampedArray(pixels), width * zoom, height * zoom), 0, 0)
+    await inking.paint(canvas, print, zoom)
     await on.ready(canvas)
   }
 
@@ -146,8 +143,4 @@ view Inked(print: Print, zoom: Size, on.ready: HTMLCanvasElement) {
     aria-label="The ridges in ink"
     on.mount={await paint(element)}
   ></canvas>
-}
-
-fn pixels_of(print: Print, zoom: Size) -> List<u8> {
-  await worker.run(() => engine.inked(print, zoom)) else panic("the worker didn't load")
 }
