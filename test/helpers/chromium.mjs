@@ -14,7 +14,8 @@ export { sleep };
 export async function expectSoon(question, expected, seconds = 30) {
   const deadline = Date.now() + 1000 * seconds;
   while (Date.now() < deadline) {
-    if (isDeepStrictEqual(await question(), expected)) return;
+    // A page that's being replaced can't answer. The last try, below, reports any other error.
+    if (isDeepStrictEqual(await question().catch((error) => error), expected)) return;
     await sleep(100);
   }
   assert.deepEqual(await question(), expected);
@@ -144,7 +145,7 @@ class Tab {
     const file = path.join(this.downloads, `wrinkle-print-${number}.png`);
     await this.click(`Print ${number}`);
     await this.click("Download");
-    await expectSoon(() => fs.existsSync(file) && fs.readFileSync(file).toString("latin1", 1, 4), "PNG");
+    await expectSoon(async () => fs.existsSync(file) && fs.readFileSync(file).toString("latin1", 1, 4), "PNG");
     await this.click("Close");
     const picture = fs.readFileSync(file);
     fs.rmSync(file);
