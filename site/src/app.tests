@@ -1,5 +1,5 @@
 import test_tabs { css, wait }
-import ./playing { open_toy, point }
+import ./test_helpers/playing { open_toy, point }
 
 with test_tabs
 

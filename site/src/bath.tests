@@ -1,5 +1,5 @@
 import test_tabs { BrowserTab, becomes_true, wait }
-import ./playing { furrows, hold, is_on, levels, open_toy, reading, shades, wetness }
+import ./test_helpers/playing { furrows, hold, is_on, levels, open_toy, reading, shades, wetness }
 
 with test_tabs
 

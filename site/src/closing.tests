@@ -1,8 +1,8 @@
 // Double clicks and double taps on the buttons that close a dialog.
 import test_tabs { BrowserTab, css, open_blank_tab, role, wait }
 import ./chance { Chance }
-import ./measures { are_alike }
-import ./playing {
+import ./test_helpers/measures { are_alike }
+import ./test_helpers/playing {
   ChosenChance, click_skin, grips, hold, is_on, numbers, pegs, pick, printed, reading,
 }
 import ./skin { Height }

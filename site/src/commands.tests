@@ -1,5 +1,5 @@
 import test_tabs { css, role }
-import ./playing { grips, hold, open_toy }
+import ./test_helpers/playing { grips, hold, open_toy }
 
 with test_tabs
 

@@ -2,7 +2,9 @@ import math { tau }
 import shading { direction, vec2 }
 import ./grid { index_of, pad_center }
 import ./grip { Tool }
-import ./measures { are_alike, differences, grain_near, measured_spacing, on_soaked_pad, peak }
+import ./test_helpers/measures {
+  are_alike, differences, grain_near, measured_spacing, on_soaked_pad, peak,
+}
 import ./skin { thickest, thinnest }
 
 fn soaked_fingertip() -> Fingertip {

@@ -1,5 +1,5 @@
 import test_tabs { BrowserTab, css, role, wait }
-import ./playing { hold, numbers, open_toy }
+import ./test_helpers/playing { hold, numbers, open_toy }
 
 with test_tabs
 

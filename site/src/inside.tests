@@ -2,7 +2,9 @@ import shading { vec2 }
 import test_tabs { css, wait }
 import ./fingertip { Fingertip }
 import ./grip { Tool }
-import ./playing { furrows, grips, hold, levels, open_toy, reading, shades, touch_skin }
+import ./test_helpers/playing {
+  furrows, grips, hold, levels, open_toy, reading, shades, touch_skin,
+}
 import ./toolbox { label }
 
 with test_tabs

@@ -4,7 +4,7 @@ import ./fingertip { Fingertip }
 import ./grid { pad_center }
 import ./grip { GripSize, Tool }
 import ./hand { Hand }
-import ./measures { grain_near }
+import ./test_helpers/measures { grain_near }
 
 // Grips a place, drags along a path that's measured from there, and lets go with Pegs on.
 fn Hand.peg(edit self, size: GripSize, tool: Tool, at: Vec2, path: [Vec2] = []) {

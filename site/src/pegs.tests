@@ -2,8 +2,8 @@
 import shading { vec2 }
 import test_tabs { BrowserTab, css, wait }
 import ./chance { Chance }
-import ./measures { grain_near, peak, wrinkled_radius }
-import ./playing {
+import ./test_helpers/measures { grain_near, peak, wrinkled_radius }
+import ./test_helpers/playing {
   ChosenChance, click_skin, grips, hold, is_on, levels, numbers, open_dry_toy, open_toy, pegs, pick,
   point, printed, reading, saved, tap, touch_skin,
 }

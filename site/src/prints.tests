@@ -3,9 +3,9 @@ import json
 import test_tabs { BrowserTab, css, wait }
 import ./grid { cell_count, height, index_of, width }
 import ./ink { inked }
-import ./measures { on_soaked_pad }
-import ./playing { ChosenChance, numbers, open_toy, saved }
-import ./png { read_png }
+import ./test_helpers/measures { on_soaked_pad }
+import ./test_helpers/playing { ChosenChance, numbers, open_toy, saved }
+import ./test_helpers/png { read_png }
 import ./skin { Height }
 
 with test_tabs

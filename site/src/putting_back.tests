@@ -2,8 +2,8 @@
 import json
 import test_tabs { BrowserTab, css, role, wait }
 import ./chance { Chance }
-import ./measures { are_alike, are_unlike, differences, on_soaked_pad, peak }
-import ./playing {
+import ./test_helpers/measures { are_alike, are_unlike, differences, on_soaked_pad, peak }
+import ./test_helpers/playing {
   ChosenChance, click_skin, grips, hold, is_on, numbers, open_toy, pegs, pick, position, printed,
   reading, saved, wetness,
 }

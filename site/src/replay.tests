@@ -6,7 +6,7 @@ import ./chance { Chance }
 import ./fingertip { Fingertip }
 import ./grid { index_of, pad_center }
 import ./lamp { Lamp }
-import ./playing {
+import ./test_helpers/playing {
   ChosenChance, grips, numbers, open_toy, reading, seed, spare_finger, touch_button, touch_skin,
 }
 import ./portrait { Painter, Scene, pixels_across }

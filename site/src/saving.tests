@@ -3,7 +3,7 @@ import json
 import random
 import test_tabs { BrowserTab, css, role, wait }
 import ./chance { Chance }
-import ./playing { ChosenChance, numbers, open_toy, saved }
+import ./test_helpers/playing { ChosenChance, numbers, open_toy, saved }
 import ./print { Print }
 
 with test_tabs, Chance = ChosenChance {}

@@ -3,7 +3,7 @@ import shading { vec2 }
 import ./fingertip { Fingertip }
 import ./grid { index_of, pad_center }
 import ./grip { Grip, GripSize, Tool }
-import ./measures { grain_near, peak, wrinkled_radius }
+import ./test_helpers/measures { grain_near, peak, wrinkled_radius }
 import ./skin { Thickness }
 
 // A checksum of every height, after a Big grip is dragged a little and held for three seconds.

@@ -1,6 +1,6 @@
 import shading { vec2 }
 import ./grid { pad_center, place_of }
-import ./measures { grain_near, measured_spacing, peak }
+import ./test_helpers/measures { grain_near, measured_spacing, peak }
 
 fn everywhere(compression: Compression) -> List<Compression> {
   List.filled(cell_count, compression)

@@ -1,5 +1,7 @@
 import test_tabs { BrowserTab, css, role, wait }
-import ./playing { furrows, grips, hold, open_dry_toy, open_toy, point, position, reading, shades }
+import ./test_helpers/playing {
+  furrows, grips, hold, open_dry_toy, open_toy, point, position, reading, shades,
+}
 
 with test_tabs
 

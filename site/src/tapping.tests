@@ -1,6 +1,6 @@
 // Fingers on the buttons, while others hold the skin or the lamp.
 import test_tabs { BrowserTab, css, open_blank_tab, wait }
-import ./playing {
+import ./test_helpers/playing {
   grips, hold, is_on, numbers, open_toy, position, reading, spare_finger, tap, touch_button,
   touch_skin, wetness,
 }

@@ -1,9 +1,9 @@
 // Steps and questions that the page's tests share. Places are in cells.
 import json
 import test_tabs { BrowserTab, css, open_tab, wait }
-import ./chance { Chance }
-import ./print { Print }
-import ./skin { Height }
+import ../chance { Chance }
+import ../print { Print }
+import ../skin { Height }
 
 pub const seed: u16 = 2027
 

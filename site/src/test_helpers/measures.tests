@@ -1,8 +1,8 @@
 // Ways to read a pattern off a grid of heights, which share no code with the simulation.
 import math { pi, tau }
 import shading { Vec2, direction, vec2 }
-import ./grid { cell_count, index_of, padding, place_of }
-import ./skin { Height }
+import ../grid { cell_count, index_of, padding, place_of }
+import ../skin { Height }
 
 // Which way the ridges run near a point. The angle is in degrees clockwise from level, from 0 to
 // 180. Agreement is 1 for parallel ridges, and near 0 for a maze.
