@@ -1,5 +1,6 @@
 import test_tabs { css, wait }
 import ./test_helpers/playing { open_toy, point }
+import ./test_helpers/wall { numbers, throw_out }
 
 with test_tabs
 
@@ -38,10 +39,7 @@ test "on any screen, no pile of notices keeps a player from the pad or the print
   tab.set_storage_full(deed == :press_with_no_storage)
   for _ in 0..(if deed == :press_at_full_wall { 36 } else { 12 }) { tab.press("p") }
   if deed == :throw_away {
-    for number in 2..=12 {
-      tab.press_in("Print {number}", "enter")
-      tab.press_in("Throw away", "enter")
-    }
+    for number in 2..=12 { throw_out(tab, number, way: :enter) }
   }
 
   // Each of these steps fails if something is in the pointer's way.
@@ -56,7 +54,7 @@ test "on any screen, no pile of notices keeps a player from the pad or the print
   // The oldest notice is still there to use.
   if deed == :throw_away {
     tab.click(css(".toast:last-child button", text: "Undo"))
-    expect tab.texts(css(".pinned")) == ["2", "1"]
+    expect numbers(tab) == ["2", "1"]
   }
 }
 

@@ -1,11 +1,10 @@
 // Double clicks and double taps on the buttons that close a dialog.
 import test_tabs { BrowserTab, css, open_blank_tab, role, wait }
 import ./chance { Chance }
-import ./test_helpers/measures { are_alike }
-import ./test_helpers/playing {
-  ChosenChance, click_skin, grips, hold, is_on, numbers, pegs, pick, printed, reading,
-}
 import ./skin { Height }
+import ./test_helpers/measures { are_alike }
+import ./test_helpers/playing { ChosenChance, click_skin, grips, hold, is_on, pegs, pick, reading }
+import ./test_helpers/wall { numbers, open_dialog, printed }
 
 with test_tabs, Chance = ChosenChance {}
 
@@ -61,12 +60,6 @@ fn middle_of(tab: BrowserTab, target: Str) -> Pixel {
   Pixel { x: box.x + box.width / 2.0, y: box.y + box.height / 2.0 }
 }
 
-// Waits for it to finish opening.
-fn open_dialog(tab: BrowserTab, button: Str) {
-  tab.press_in(button, "enter")
-  wait(600ms)
-}
-
 fn print_spiral(tab: BrowserTab) -> List<Height> {
   wait(3500ms)
   hold(tab, "Twist")
@@ -82,7 +75,7 @@ test "a double tap on Put it back on leaves the pegs on, and a later tap there t
   _ = print_spiral(tab)
   pick(tab, ["Pegs", "Small"])
   for (x, y) in [(66.0, 80.0), (126.0, 80.0), (96.0, 150.0)] { click_skin(tab, x, y) }
-  open_dialog(tab, "Print 1")
+  open_dialog(tab, "Print 1", way: :enter)
   over_both = Pixel { x: 320, y: 615 }
   Pointer.finger.press_twice(tab, over_both, 150ms)
   expect tab.is_visible("Print 1 is back on the finger.")
@@ -97,7 +90,7 @@ test "a double click on Put it back on or Throw away doesn't touch the skin" {
   tab = Pointer.mouse.open_toy(1366, 650)
   spiral = print_spiral(tab)
   pick(tab, ["Pinch", "Pegs"])
-  open_dialog(tab, "Print 1")
+  open_dialog(tab, "Print 1", way: :enter)
   Pointer.mouse.press_twice(tab, middle_of(tab, "Put it back on"), 100ms)
   expect grips(tab) == 0 and pegs(tab).is_empty()
   wait(2s)
@@ -105,7 +98,7 @@ test "a double click on Put it back on or Throw away doesn't touch the skin" {
 
   // Reading the skin took a second print.
   for number in [2, 1] {
-    open_dialog(tab, "Print {number}")
+    open_dialog(tab, "Print {number}", way: :enter)
     Pointer.mouse.press_twice(tab, middle_of(tab, "Throw away"), 100ms)
   }
 
@@ -146,7 +139,7 @@ test "after any button closes a dialog, just the presses within half a second an
     (100ms, -21.0, 0.0, false),
     (100ms, -15.0, -15.0, false),
   ] {
-    open_dialog(tab, closer.opener)
+    open_dialog(tab, closer.opener, way: :enter)
     first = middle_of(tab, closer.button)
     pointer.press(tab, first)
     expect not tab.is_visible(role(:dialog))
@@ -210,7 +203,7 @@ test "keys work straight after a dialog's button is clicked, and a click straigh
   set_time_limit(120s)
   tab = Pointer.mouse.open_toy(1366, 650)
   tab.press("p")
-  open_dialog(tab, "Print 1")
+  open_dialog(tab, "Print 1", way: :enter)
   at = middle_of(tab, "Put it back on")
   Pointer.mouse.press_twice(tab, at, 100ms)
   tab.key_down("space")
@@ -219,7 +212,7 @@ test "keys work straight after a dialog's button is clicked, and a click straigh
   tab.press_in("Pinch", "enter")
   expect is_on(tab, "Pinch")
 
-  open_dialog(tab, "Print 1")
+  open_dialog(tab, "Print 1", way: :enter)
   tab.press_in("Put it back on", "enter")
   expect Pointer.mouse.grips_at(tab, at)
 }

@@ -1,5 +1,6 @@
 import test_tabs { css, role }
 import ./test_helpers/playing { grips, hold, open_toy }
+import ./test_helpers/wall { numbers }
 
 with test_tabs
 
@@ -25,5 +26,5 @@ test "holding P presses one print, without letting go of the skin" {
   tab.key_down("p")
   tab.key_repeat("p")
   tab.key_up("p")
-  expect tab.texts(css(".pinned")) == ["1"] and grips(tab) == 1
+  expect numbers(tab) == ["1"] and grips(tab) == 1
 }

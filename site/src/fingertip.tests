@@ -2,10 +2,10 @@ import math { tau }
 import shading { direction, vec2 }
 import ./grid { index_of, pad_center }
 import ./grip { Tool }
+import ./skin { thickest, thinnest }
 import ./test_helpers/measures {
   are_alike, differences, grain_near, measured_spacing, on_soaked_pad, peak,
 }
-import ./skin { thickest, thinnest }
 
 fn soaked_fingertip() -> Fingertip {
   var fingertip = Fingertip { wetness: soaked }

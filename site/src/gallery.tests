@@ -1,5 +1,6 @@
 import test_tabs { BrowserTab, css, role, wait }
-import ./test_helpers/playing { hold, numbers, open_toy }
+import ./test_helpers/playing { hold, open_toy }
+import ./test_helpers/wall { notices, numbers, open_dialog, throw_out }
 
 with test_tabs
 
@@ -7,12 +8,6 @@ with test_tabs
 fn inked_along(tab: BrowserTab, y: Int, columns: [Int]) -> List<Bool> {
   scale = tab.bounding_box(css("dialog canvas")).width / 192.0
   columns.map(x => tab.color_at(css("dialog canvas"), F64(x) * scale, F64(y) * scale).g < 150)
-}
-
-// Any sooner, a click on the button that closed the last one would be ignored.
-fn open_print(tab: BrowserTab, name: Str) {
-  tab.click(name)
-  wait(510ms)
 }
 
 test "a print has the ridges that were showing, even after drying and a reload" {
@@ -26,7 +21,7 @@ test "a print has the ridges that were showing, even after drying and a reload" 
   tab.click("Dry")
   wait(1s)
   tab.reload()
-  open_print(tab, "Print 1")
+  open_dialog(tab, "Print 1")
 
   // The slice starts at column 36, and flat skin is drawn at a level of 22.
   levels = slice.split(' ').list().filter_map(point => point.cut(',').1?.to_float())
@@ -43,13 +38,13 @@ test "prints are numbered, newest first, and one that's thrown away can be broug
   expect tab.has_text(css(".gallery"), "Made a pattern")
   for _ in 0..3 { tab.click("Press a print") }
   expect numbers(tab) == ["3", "2", "1"] and not tab.has_text(css(".gallery"), "Made a pattern")
-  open_print(tab, "Print 3")
+  open_dialog(tab, "Print 3")
   tab.click("Throw away")
   expect numbers(tab) == ["2", "1"] and not tab.is_visible(role(:dialog))
   tab.click("Press a print")
   tab.click("Undo")
   expect numbers(tab) == ["4", "3", "2", "1"]
-  open_print(tab, "Print 2")
+  open_dialog(tab, "Print 2")
   tab.click("Throw away")
   wait(100ms)
   tab.reload()
@@ -67,7 +62,7 @@ test "a full wall refuses a new print, and loses none" {
 test "a print downloads as a picture" {
   tab = open_toy()
   tab.click("Press a print")
-  open_print(tab, "Print 1")
+  open_dialog(tab, "Print 1")
   tab.click("Download")
   wait(100ms)
   [file] = tab.downloads() else panic("there should be one download")
@@ -84,8 +79,8 @@ test "two tabs share a wall, and a print that one throws away closes in the othe
   second.click("Press a print")
   wait(200ms)
   expect numbers(first).size == 2 and numbers(first) == numbers(second)
-  open_print(first, "Print 1")
-  open_print(second, "Print 1")
+  open_dialog(first, "Print 1")
+  open_dialog(second, "Print 1")
   second.click("Throw away")
   wait(200ms)
   expect numbers(first) == ["2"] and not first.is_visible(role(:dialog))
@@ -115,36 +110,26 @@ test "pressing again and again at a full wall warns once, and leaves the wall in
   tab = open_toy()
   for _ in 0..34 { tab.press("p") }
   expect tab.count(css(".toast"), showing: "The wall is full.") == 1
-  open_print(tab, "Print 24")
+  open_dialog(tab, "Print 24")
   tab.click("Throw away")
   tab.click("Press a print")
   expect numbers(tab).size == 24 and numbers(tab)[0] == "25"
-}
-
-fn throw_out(tab: BrowserTab, number: Int) {
-  tab.press_in("Print {number}", "enter")
-  tab.press_in("Throw away", "enter")
-}
-
-// Each one's words, without its buttons.
-fn warnings(tab: BrowserTab) -> List<Text> {
-  tab.texts(css(".toast[data-kind=warning]")).map(text => copy text.cut_text(" OK").0)
 }
 
 test "after Undo takes the wall to 25, the warning counts down to where a print fits" {
   set_time_limit(120s)
   tab = open_toy()
   for _ in 0..24 { tab.press("p") }
-  throw_out(tab, 3)
+  throw_out(tab, 3, way: :enter)
   tab.press("p")
   tab.click("Undo")
   expect numbers(tab).size == 25
   tab.click("Press a print")
-  expect warnings(tab) == ["The wall is full. Throw 2 prints away to make room."]
-  throw_out(tab, 4)
+  expect notices(tab, kind: "warning") == ["The wall is full. Throw 2 prints away to make room."]
+  throw_out(tab, 4, way: :enter)
   tab.click("Press a print")
-  expect warnings(tab) == ["The wall is full. Throw a print away to make room."]
-  throw_out(tab, 5)
+  expect notices(tab, kind: "warning") == ["The wall is full. Throw a print away to make room."]
+  throw_out(tab, 5, way: :enter)
   tab.click("Press a print")
   expect numbers(tab).size == 24 and numbers(tab)[0] == "26"
 }
@@ -155,7 +140,7 @@ test "however far Undo overfills the wall, the warning asks for just as many as 
   tab = open_toy()
   for _ in 0..24 { tab.press("p") }
   wait(2500ms)
-  for number in 1..=extra { throw_out(tab, number) }
+  for number in 1..=extra { throw_out(tab, number, way: :enter) }
   for _ in 0..extra { tab.press("p") }
   for _ in 0..extra {
     tab.press_in(css(".toast:last-child button", text: "Undo"), "enter")
@@ -168,9 +153,9 @@ test "however far Undo overfills the wall, the warning asks for just as many as 
     before = numbers(tab)
     tab.press("p")
     wanted = if left == 1 { "a print" } else { "{left} prints" }
-    expect warnings(tab) == ["The wall is full. Throw {wanted} away to make room."]
+    expect notices(tab, kind: "warning") == ["The wall is full. Throw {wanted} away to make room."]
     expect numbers(tab) == before
-    throw_out(tab, left)
+    throw_out(tab, left, way: :enter)
   }
 
   tab.press("p")

@@ -4,9 +4,10 @@ import test_tabs { BrowserTab, css, wait }
 import ./chance { Chance }
 import ./test_helpers/measures { grain_near, peak, wrinkled_radius }
 import ./test_helpers/playing {
-  ChosenChance, click_skin, grips, hold, is_on, levels, numbers, open_dry_toy, open_toy, pegs, pick,
-  point, printed, reading, saved, tap, touch_skin,
+  ChosenChance, click_skin, grips, hold, is_on, levels, open_dry_toy, open_toy, pegs, pick, point,
+  reading, tap, touch_skin,
 }
+import ./test_helpers/wall { numbers, printed, stored_heights }
 
 with test_tabs, Chance = ChosenChance {}
 
@@ -31,7 +32,9 @@ test "a face is pegged and printed, and goes smooth when its pegs are taken off"
   tab.click("Take pegs off")
   expect pegs(tab).is_empty() and not tab.is_visible(reminder)
   wait(3100ms)
-  expect peak(printed(tab)) == 0 and reading(tab)[0] == "Squeezed 0.0%" and saved(tab, 1) == face
+  expect peak(printed(tab)) == 0
+    and reading(tab)[0] == "Squeezed 0.0%"
+    and stored_heights(tab, 1) == face
 }
 
 test "a peg squeezes as it's dragged, stays through drying, and comes off by a click or off the pad" {

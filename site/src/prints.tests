@@ -3,10 +3,13 @@ import json
 import test_tabs { BrowserTab, css, wait }
 import ./grid { cell_count, height, index_of, width }
 import ./ink { inked }
-import ./test_helpers/measures { on_soaked_pad }
-import ./test_helpers/playing { ChosenChance, numbers, open_toy, saved }
-import ./test_helpers/png { read_png }
 import ./skin { Height }
+import ./test_helpers/measures { on_soaked_pad }
+import ./test_helpers/playing { ChosenChance, open_toy }
+import ./test_helpers/png { read_png }
+import ./test_helpers/wall {
+  numbers, open_dialog, stored_heights, stored_print, stored_text, throw_out, troubles,
+}
 
 with test_tabs
 
@@ -22,22 +25,17 @@ fn sample(number: Int) -> Print {
 }
 
 // The keys are in another order than the numbers.
-const sample_keys = ["b", "c", "a"]
+fn sample_key(number: Int) -> Str { ["b", "c", "a"][number - 1] }
 
 fn open_wall() -> BrowserTab {
   tab = open_toy()
-  for i, key in sample_keys {
-    tab.store_file("prints/{key}", json.encode(sample(i + 1)).bytes)
+  for number in 1..=3 {
+    tab.store_file("prints/{sample_key(number)}", json.encode(sample(number)).bytes)
   }
 
   tab.reload()
   wait(100ms)
   tab
-}
-
-fn stored(tab: BrowserTab, number: Int) -> Print? {
-  file = try tab.stored_file("prints/{sample_keys[number - 1]}")
-  json.decode<Print>(file.text())
 }
 
 // Whether a canvas has ink on the print's ridges and none in its furrows, at cells all over the
@@ -53,24 +51,13 @@ fn shows(tab: BrowserTab, canvas: Str, print: Print) -> Bool {
 
 fn thumbnail(number: Int) -> Text { css("[aria-label='Print {number}'] canvas") }
 
-// Any sooner, a click on the button that closed the last one would be ignored.
-fn look_at(tab: BrowserTab, number: Int) {
-  tab.click("Print {number}")
-  wait(510ms)
-}
-
-fn throw_out(tab: BrowserTab, number: Int) {
-  look_at(tab, number)
-  tab.click("Throw away")
-  wait(100ms)
-}
-
 test "each thumbnail has its own print's ridges, as others come and go" {
   set_time_limit(120s)
   tab = open_wall()
   for number in 1..=3 { expect shows(tab, thumbnail(number), sample(number)) }
   expect not shows(tab, thumbnail(1), sample(2))
   throw_out(tab, 2)
+  wait(100ms)
   tab.click("Press a print")
   wait(100ms)
   for number in [1, 3] { expect shows(tab, thumbnail(number), sample(number)) }
@@ -80,7 +67,7 @@ test "a close look and its download have the ridges of the print that was clicke
   set_time_limit(240s)
   tab = open_wall()
   for number in [2, 3, 1] {
-    look_at(tab, number)
+    open_dialog(tab, "Print {number}")
     expect shows(tab, css("dialog canvas"), sample(number))
     tab.click("Download")
     wait(100ms)
@@ -96,18 +83,18 @@ test "a close look and its download have the ridges of the print that was clicke
 test "Undo brings back every height of the print that it's for, while the skin moves on" {
   set_time_limit(120s)
   tab = open_wall()
-  throw_out(tab, 1)
-  throw_out(tab, 2)
+  for number in [1, 2] { throw_out(tab, number, way: :enter) }
   wait(1s)
-  expect stored(tab, 1) is none and stored(tab, 2) is none
+  expect stored_print(tab, sample_key(1)) is none and stored_print(tab, sample_key(2)) is none
   expect tab.has_text(css(".toast:last-child"), "You threw print 1 away.")
   tab.click(css(".toast:last-child button", text: "Undo"))
   wait(100ms)
-  expect stored(tab, 1) == sample(1) and stored(tab, 2) is none
+  expect stored_print(tab, sample_key(1)) == sample(1) and stored_print(tab, sample_key(2)) is none
   tab.click("Undo")
   wait(100ms)
   for number in 1..=3 {
-    expect stored(tab, number) == sample(number) and shows(tab, thumbnail(number), sample(number))
+    expect stored_print(tab, sample_key(number)) == sample(number)
+      and shows(tab, thumbnail(number), sample(number))
   }
 }
 
@@ -115,8 +102,8 @@ test "two tabs that press, throw away and undo at once change no other print" {
   set_time_limit(120s)
   first = open_wall()
   second = open_toy()
-  look_at(first, 2)
-  look_at(second, 2)
+  open_dialog(first, "Print 2")
+  open_dialog(second, "Print 2")
   first.click("Throw away")
   second.press("escape")
   second.click("Press a print")
@@ -126,19 +113,19 @@ test "two tabs that press, throw away and undo at once change no other print" {
   for tab in [first, second] {
     expect tab.count(css(".pinned")) == 5
     for number in 1..=3 {
-      expect stored(tab, number) == sample(number) and shows(tab, thumbnail(number), sample(number))
+      expect stored_print(tab, sample_key(number)) == sample(number)
+        and shows(tab, thumbnail(number), sample(number))
     }
   }
 }
 
 // No time passes, so the new print has the very heights that went back on.
 fn put_back_and_print(tab: BrowserTab, pinned: Str, key: Int) -> List<Height> {
-  tab.click(pinned)
-  wait(510ms)
+  open_dialog(tab, pinned)
   tab.click("Put it back on")
   tab.press("p")
   wait(100ms)
-  saved(tab, key)
+  stored_heights(tab, key)
 }
 
 test "each print puts back its own heights, even if another has the same number"
@@ -155,8 +142,8 @@ test "each print puts back its own heights, even if another has the same number"
   }
 
   for number in 1..=3 {
-    expect stored(tab, number) == sample(number)
-    expect saved_text(tab, sample_keys[number - 1]) == json.encode(sample(number))
+    expect stored_print(tab, sample_key(number)) == sample(number)
+    expect stored_text(tab, sample_key(number)) == json.encode(sample(number))
   }
 }
 
@@ -165,20 +152,19 @@ test "two tabs put back their own prints, and one that's then thrown away stays 
   set_time_limit(120s)
   first = open_wall()
   second = open_toy()
-  look_at(first, 1)
-  look_at(second, 2)
+  open_dialog(first, "Print 1")
+  open_dialog(second, "Print 2")
   for tab in [first, second] { tab.click("Put it back on") }
   for button in ["Print 1", "Throw away"] { second.click(button) }
   for tab in [first, second] { tab.press("p") }
   wait(200ms)
   for number in [1, 2] {
-    expect saved(first, number) == on_soaked_pad(sample(number).heights)
+    expect stored_heights(first, number) == on_soaked_pad(sample(number).heights)
   }
 
-  expect stored(first, 1) is none and stored(first, 2) == sample(2)
+  expect stored_print(first, sample_key(1)) is none
+    and stored_print(first, sample_key(2)) == sample(2)
 }
-
-fn troubles(tab: BrowserTab) -> List<Text> { tab.texts(css(".trouble p")) }
 
 // Each of these is flat but for one cell, which keeps a wall of them quick to test.
 fn speck(number: Int) -> Print {
@@ -204,7 +190,7 @@ test "prints that can't be read are counted, take no place, and stay until they'
   wait(100ms)
   tab.reload()
   expect numbers(tab).size == 24 and troubles(tab) == ["2 saved prints can't be read."]
-  newest = saved_text(tab, "1")
+  newest = stored_text(tab, "1")
 
   tab.click("Forget them")
   expect troubles(tab).is_empty() and not tab.is_visible("Undo")
@@ -212,13 +198,11 @@ test "prints that can't be read are counted, take no place, and stay until they'
   tab.reload()
   expect numbers(tab).size == 24 and troubles(tab).is_empty()
   for number in 1..=23 {
-    expect saved_text(tab, "old-{number}") == json.encode(speck(number))
+    expect stored_text(tab, "old-{number}") == json.encode(speck(number))
   }
 
-  expect newest is not none and saved_text(tab, "1") == newest
+  expect newest is not none and stored_text(tab, "1") == newest
 }
-
-fn saved_text(tab: BrowserTab, key: Str) -> Text? { tab.stored_file("prints/{key}")?.text() }
 
 // Each way in which what's saved can fail to be a print.
 type Damage =
@@ -260,6 +244,7 @@ test "whatever is saved is on the wall or counted, and forgetting removes only w
   // Nothing else that a player does to the wall touches them.
   tab.click("Press a print")
   throw_out(tab, 4)
+  wait(100ms)
   tab.click("Undo")
   wait(100ms)
   tab.reload()
@@ -270,8 +255,10 @@ test "whatever is saved is on the wall or counted, and forgetting removes only w
   tab.click("Forget them")
   wait(100ms)
   expect troubles(tab).is_empty() and numbers(tab) == ["4", "3", "2", "1"]
-  for damage in Damage.all { expect saved_text(tab, damage.name) is none }
-  for number in 1..=3 { expect stored(tab, number) == sample(number) }
+  for damage in Damage.all { expect stored_text(tab, damage.name) is none }
+  for number in 1..=3 {
+    expect stored_print(tab, sample_key(number)) == sample(number)
+  }
 }
 
 test "forgetting spares a print that has been mended, or that another tab is pressing or bringing back" {
@@ -287,12 +274,15 @@ test "forgetting spares a print that has been mended, or that another tab is pre
 
   second.store_file("prints/b", json.encode(sample(1)).bytes)
   throw_out(second, 2)
+  wait(100ms)
   second.click("Press a print")
   first.click("Forget it")
   second.click("Undo")
   wait(200ms)
   for tab in [first, second] {
     expect troubles(tab).is_empty() and numbers(tab) == ["4", "3", "2", "1"]
-    for number in 1..=3 { expect stored(tab, number) == sample(number) }
+    for number in 1..=3 {
+      expect stored_print(tab, sample_key(number)) == sample(number)
+    }
   }
 }

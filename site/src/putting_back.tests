@@ -2,12 +2,12 @@
 import json
 import test_tabs { BrowserTab, css, role, wait }
 import ./chance { Chance }
+import ./skin { Height }
 import ./test_helpers/measures { are_alike, are_unlike, differences, on_soaked_pad, peak }
 import ./test_helpers/playing {
-  ChosenChance, click_skin, grips, hold, is_on, numbers, open_toy, pegs, pick, position, printed,
-  reading, saved, wetness,
+  ChosenChance, click_skin, grips, hold, is_on, open_toy, pegs, pick, position, reading, wetness,
 }
-import ./skin { Height }
+import ./test_helpers/wall { notices, numbers, printed, put_back, stored_heights, throw_out }
 
 with test_tabs, Chance = ChosenChance {}
 
@@ -28,13 +28,6 @@ fn open_spoiled_toy() -> (BrowserTab, List<Height>) {
   (tab, spiral)
 }
 
-fn put_back(tab: BrowserTab, number: Int) { pick(tab, ["Print {number}", "Put it back on"]) }
-
-// Each one's words, without its buttons. The newest is first.
-fn notices(tab: BrowserTab) -> List<Text> {
-  tab.texts(css(".toast")).map(text => "{text.cut('.').0}.")
-}
-
 test "a spoiled spiral is put back, spoiled again, put back and dried, and no print changes" {
   set_time_limit(240s)
   (tab, spiral) = open_spoiled_toy()
@@ -42,7 +35,9 @@ test "a spoiled spiral is put back, spoiled again, put back and dried, and no pr
   expect not tab.is_visible(role(:dialog)) and tab.is_focused(css(".touch"))
   expect notices(tab) == ["Print 1 is back on the finger."]
   wait(2s)
-  expect reading(tab)[0] == "Squeezed 10.0%" and numbers(tab) == ["1"] and saved(tab, 1) == spiral
+  expect reading(tab)[0] == "Squeezed 10.0%"
+    and numbers(tab) == ["1"]
+    and stored_heights(tab, 1) == spiral
   lasting = printed(tab)
   expect are_alike(lasting, spiral) and lasting != spiral
 
@@ -54,7 +49,8 @@ test "a spoiled spiral is put back, spoiled again, put back and dried, and no pr
   wait(6300ms)
   expect peak(printed(tab)) == 0
   for _ in 0..2 {
-    expect [saved(tab, 1), saved(tab, 2), saved(tab, 3)] == [spiral, lasting, spoiled]
+    expect [stored_heights(tab, 1), stored_heights(tab, 2), stored_heights(tab, 3)]
+      == [spiral, lasting, spoiled]
     tab.reload()
   }
 
@@ -129,7 +125,7 @@ test "a print goes back on from a full wall, and leaves offers of Undo alone" {
   wall = numbers(tab)
   put_back(tab, 7)
   expect notices(tab) == ["Print 7 is back on the finger."] and numbers(tab) == wall
-  pick(tab, ["Print 8", "Throw away"])
+  throw_out(tab, 8)
   put_back(tab, 9)
   expect notices(tab) == ["Print 9 is back on the finger.", "You threw print 8 away."]
   tab.click("Undo")
@@ -217,5 +213,5 @@ test "on a finger that has dried smooth, a spiral goes back whole, but a held tw
   expect skin == on_soaked_pad(print)
   expect if is_held { differences(skin, print) > 300 } else { skin == print }
   wait(1900ms)
-  expect are_alike(printed(tab), print) and saved(tab, 1) == print
+  expect are_alike(printed(tab), print) and stored_heights(tab, 1) == print
 }

@@ -1,17 +1,16 @@
 // Plays the page beside a plain Fingertip, which is what the claims are about. The two have to
 // agree in every cell.
-import json
 import test_tabs { BrowserTab, css, wait }
 import ./chance { Chance }
 import ./fingertip { Fingertip }
 import ./grid { index_of, pad_center }
 import ./lamp { Lamp }
-import ./test_helpers/playing {
-  ChosenChance, grips, numbers, open_toy, reading, seed, spare_finger, touch_button, touch_skin,
-}
 import ./portrait { Painter, Scene, pixels_across }
-import ./print { Print }
 import ./skin { Height }
+import ./test_helpers/playing {
+  ChosenChance, grips, open_toy, reading, seed, spare_finger, touch_button, touch_skin,
+}
+import ./test_helpers/wall { numbers, stored_heights }
 
 with test_tabs, Chance = ChosenChance {}
 
@@ -37,11 +36,6 @@ fn Fingertip.run_beside(edit self, tab: BrowserTab, time: Duration) {
   }
 
   panic("the page's skin isn't what any number of steps gives")
-}
-
-fn saved_heights(tab: BrowserTab, key: Int) -> List<Height> {
-  file = tab.stored_file("prints/{key}") else panic("print {key} wasn't saved")
-  json.decode<Print>(file.text()).heights
 }
 
 test "each print is saved with every height that the skin had when it was pressed" {
@@ -78,7 +72,7 @@ test "each print is saved with every height that the skin had when it was presse
   tab.reload()
   for i, heights in pressed {
     expect heights.any(height => height > 100)
-    expect saved_heights(tab, i + 1) == heights
+    expect stored_heights(tab, i + 1) == heights
   }
 }
 
@@ -101,8 +95,8 @@ test "a second finger prints a pinch on a dry fingertip, as the skin is when tha
   // No time has passed, and the test above shows that this key saves the skin as it is.
   tab.press("p")
   wait(1s)
-  expect saved_heights(tab, 1) == saved_heights(tab, 2)
-  expect saved_heights(tab, 1).any(height => height > 500)
+  expect stored_heights(tab, 1) == stored_heights(tab, 2)
+  expect stored_heights(tab, 1).any(height => height > 500)
   expect grips(tab) == 1 and reading(tab)[0] == "Squeezed 30.0%"
 }
 
@@ -125,5 +119,5 @@ test "the picture is of the same skin as a print that's pressed from it" {
     }
   }
 
-  expect saved_heights(tab, 1) == fingertip.skin.heights
+  expect stored_heights(tab, 1) == fingertip.skin.heights
 }

@@ -1,10 +1,9 @@
 // Prints, while the browser's storage fills up and empties.
-import json
 import random
 import test_tabs { BrowserTab, css, role, wait }
 import ./chance { Chance }
-import ./test_helpers/playing { ChosenChance, numbers, open_toy, saved }
-import ./print { Print }
+import ./test_helpers/playing { ChosenChance, open_toy }
+import ./test_helpers/wall { numbers, put_back, stored_heights, stored_print, throw_out, troubles }
 
 with test_tabs, Chance = ChosenChance {}
 
@@ -15,27 +14,15 @@ fn wait_unseen(tab: BrowserTab, time: Duration) {
   tab.show()
 }
 
-fn throw_out(tab: BrowserTab, number: Int) {
-  tab.press_in("Print {number}", "enter")
-  tab.press_in("Throw away", "enter")
-}
-
-fn lines(tab: BrowserTab) -> List<Text> { tab.texts(css(".trouble")) }
-
 // The numbers that the lines by the wall give.
 fn named(tab: BrowserTab) -> List<Int> {
-  words = lines(tab).join(" ").replace(",", " ")
+  words = troubles(tab).join(" ").replace(",", " ")
   words.words().list().filter_map(word => word.to_int())
-}
-
-fn stored_number(tab: BrowserTab, key: Int) -> Int? {
-  json.decode<Print>((try tab.stored_file("prints/{key}")).text()).number
 }
 
 // No time passes, so the new print has the heights of the old one.
 fn press_copy_of(tab: BrowserTab, number: Int) {
-  tab.press_in("Print {number}", "enter")
-  tab.press_in("Put it back on", "enter")
+  put_back(tab, number, way: :enter)
   tab.press("p")
 }
 
@@ -58,25 +45,26 @@ fn open_full_toy() -> BrowserTab {
 test "a print that couldn't be saved is named until there's room, and is then saved whole" {
   set_time_limit(120s)
   tab = open_full_toy()
-  expect lines(tab) == ["Print 7 couldn't be saved. Throw some away to make room, or download it."]
+  expect troubles(tab)
+    == ["Print 7 couldn't be saved. Throw some away to make room, or download it."]
   expect tab.count(css(".trouble button")) == 0
-  (fifth, sixth) = (saved(tab, 5), saved(tab, 6))
-  for number in 1..=4 { throw_out(tab, number) }
+  (fifth, sixth) = (stored_heights(tab, 5), stored_heights(tab, 6))
+  for number in 1..=4 { throw_out(tab, number, way: :enter) }
   tab.set_storage_full(false)
   wait_unseen(tab, 1m)
-  expect lines(tab).is_empty()
+  expect troubles(tab).is_empty()
   press_copy_of(tab, 5)
   wait(5s)
   tab.reload()
   expect numbers(tab) == ["8", "7", "6", "5"] and tab.browser_messages().is_empty()
-  expect [5, 6, 7, 8].map(number => saved(tab, number)) == [fifth, sixth, sixth, fifth]
+  expect [5, 6, 7, 8].map(number => stored_heights(tab, number)) == [fifth, sixth, sixth, fifth]
   expect fifth != sixth
 }
 
 test "prints that can't be saved stay named, can be downloaded, and go without harming the rest" {
   set_time_limit(120s)
   tab = open_full_toy()
-  kept = List.filled_by(6, i => saved(tab, i + 1))
+  kept = List.filled_by(6, i => stored_heights(tab, i + 1))
   tab.press("p")
   wait_unseen(tab, 100ms)
   tab.press_in("OK", "enter")
@@ -84,7 +72,8 @@ test "prints that can't be saved stay named, can be downloaded, and go without h
   // The tries that fail meanwhile bring up no notice, and don't disturb the line.
   line = "Prints 7 and 8 couldn't be saved. Throw some away to make room, or download them."
   always(
-    () => lines(tab) == [line] and tab.count(css(".toast[data-kind=error]")) == 0,
+    () => troubles(tab) == [line]
+      and tab.count(css(".trouble button, .toast[data-kind=error]")) == 0,
     () => { wait_unseen(tab, 1m) },
   )
 
@@ -94,12 +83,13 @@ test "prints that can't be saved stay named, can be downloaded, and go without h
   wait(100ms)
   expect tab.downloads().map(file => file.name) == ["wrinkle-print-8.png"]
   tab.press("escape")
-  for number in [7, 8] { throw_out(tab, number) }
-  expect lines(tab).is_empty()
+  for number in [7, 8] { throw_out(tab, number, way: :enter) }
+  expect troubles(tab).is_empty()
   wait(5s)
   tab.reload()
-  expect numbers(tab) == ["6", "5", "4", "3", "2", "1"] and lines(tab).is_empty()
-  expect List.filled_by(6, i => saved(tab, i + 1)) == kept and tab.browser_messages().is_empty()
+  expect numbers(tab) == ["6", "5", "4", "3", "2", "1"] and troubles(tab).is_empty()
+  expect List.filled_by(6, i => stored_heights(tab, i + 1)) == kept
+    and tab.browser_messages().is_empty()
 }
 
 test "prints that can't be saved take their places on the wall, and the browser asks before they go" {
@@ -126,12 +116,12 @@ test "each of two tabs names its own unsaved print, and both get both once there
     tab.set_storage_full(false)
   }
 
-  throw_out(second, 1)
+  throw_out(second, 1, way: :enter)
   for tab in [first, second] { tab.hide() }
   wait(1m)
   for tab in [first, second] {
     tab.show()
-    expect numbers(tab) == ["2", "2"] and lines(tab).is_empty()
+    expect numbers(tab) == ["2", "2"] and troubles(tab).is_empty()
   }
 }
 
@@ -155,7 +145,7 @@ fn Wall.play(edit self, tab: BrowserTab, deed: Deed) {
     }
     :throw_oldest | :throw_newest => {
       number = (if deed == :throw_oldest { @hanging.min() } else { @hanging.max() }) else return
-      throw_out(tab, number)
+      throw_out(tab, number, way: :enter)
       @hanging.retain(other => other != number)
       @thrown.push(number)
     }
@@ -181,10 +171,11 @@ fn Wall.play(edit self, tab: BrowserTab, deed: Deed) {
 // Each print on the wall is either stored or named, and nothing else is.
 fn Wall.expect_no_surprise(self, tab: BrowserTab) {
   hanging = @hanging.sorted()
-  stored = List.filled_by(@pressed, i => i + 1).filter_map(key => stored_number(tab, key))
+  stored =
+    List.filled_by(@pressed, i => i + 1).filter_map(key => stored_print(tab, "{key}")?.number)
   expect numbers(tab) == hanging.reversed().map(number => "{number}")
   expect (stored + named(tab)).sorted() == hanging
-  if not @is_full { expect stored == hanging and lines(tab).is_empty() }
+  if not @is_full { expect stored == hanging and troubles(tab).is_empty() }
 }
 
 test "whatever is done as storage fills and empties, a reload loses only the prints that are named" {

@@ -3,8 +3,8 @@ import shading { vec2 }
 import ./fingertip { Fingertip }
 import ./grid { index_of, pad_center }
 import ./grip { Grip, GripSize, Tool }
-import ./test_helpers/measures { grain_near, peak, wrinkled_radius }
 import ./skin { Thickness }
+import ./test_helpers/measures { grain_near, peak, wrinkled_radius }
 
 // A checksum of every height, after a Big grip is dragged a little and held for three seconds.
 fn big_checksum(tool: Tool) -> Int {

@@ -1,9 +1,10 @@
 // Fingers on the buttons, while others hold the skin or the lamp.
 import test_tabs { BrowserTab, css, open_blank_tab, wait }
 import ./test_helpers/playing {
-  grips, hold, is_on, numbers, open_toy, position, reading, spare_finger, tap, touch_button,
-  touch_skin, wetness,
+  grips, hold, is_on, open_toy, position, reading, spare_finger, tap, touch_button, touch_skin,
+  wetness,
 }
+import ./test_helpers/wall { numbers }
 
 with test_tabs
 

@@ -1,9 +1,6 @@
 // Steps and questions that the page's tests share. Places are in cells.
-import json
 import test_tabs { BrowserTab, css, open_tab, wait }
 import ../chance { Chance }
-import ../print { Print }
-import ../skin { Height }
 
 pub const seed: u16 = 2027
 
@@ -64,8 +61,6 @@ pub fn tap(tab: BrowserTab, button: Str) {
 pub fn is_on(tab: BrowserTab, button: Str) -> Bool {
   tab.attribute(button, "aria-pressed") == "true" or tab.attribute(button, "aria-checked") == "true"
 }
-
-pub fn numbers(tab: BrowserTab) -> List<Text> { tab.texts(css(".pinned")) }
 
 pub fn wetness(tab: BrowserTab) -> Text { tab.texts(css(".wetness"))[0] }
 
@@ -133,17 +128,4 @@ pub fn pegs(tab: BrowserTab) -> List<Text> {
 
 pub fn pick(tab: BrowserTab, buttons: [Str]) {
   for button in buttons { tab.click(button) }
-}
-
-// This needs a ChosenChance, so that a print's key is its number.
-pub fn saved(tab: BrowserTab, number: Int) -> List<Height> {
-  file = tab.stored_file("prints/{number}") else panic("it wasn't saved")
-  json.decode<Print>(file.text()).heights
-}
-
-// Reads the skin by pressing a print of it.
-pub fn printed(tab: BrowserTab) -> List<Height> {
-  tab.press("p")
-  wait(100ms)
-  saved(tab, numbers(tab).size)
 }
