@@ -1,5 +1,8 @@
 import test_tabs { BrowserTab, becomes_true, wait }
-import ./test_helpers/playing { furrows, hold, is_on, levels, open_toy, reading, shades, wetness }
+import ./test_helpers/playing {
+  frames_per_second, furrows, hold, is_on, levels, open_toy, reading, shades, wait_until_soaked,
+  wetness,
+}
 
 with test_tabs
 
@@ -63,7 +66,7 @@ test "a fast screen doesn't soak it any faster" {
 // Dries a soaked fingertip, and stops as soon as the page says this.
 fn dried_to(goal: Str) -> BrowserTab {
   tab = open_toy()
-  wait(3500ms)
+  wait_until_soaked()
   tab.click("Dry")
   wait(1800ms)
 
@@ -71,7 +74,7 @@ fn dried_to(goal: Str) -> BrowserTab {
   tab.set_frame_rate(60)
   expect becomes_true(1s, () => wetness(tab) == goal)
   tab.click("Dry")
-  tab.set_frame_rate(10)
+  tab.set_frame_rate(frames_per_second)
   tab
 }
 

@@ -1,51 +1,32 @@
 // Double clicks and double taps on the buttons that close a dialog.
-import test_tabs { BrowserTab, css, open_blank_tab, role, wait }
+import test_tabs { BrowserTab, css, role, wait }
 import ./chance { Chance }
-import ./skin { Height }
 import ./test_helpers/measures { are_alike }
-import ./test_helpers/playing { ChosenChance, click_skin, grips, hold, is_on, pegs, pick, reading }
-import ./test_helpers/wall { numbers, open_dialog, printed }
+import ./test_helpers/playing {
+  ChosenChance, click_skin, grips, is_on, pegs, pick, reading, wait_until_soaked,
+}
+import ./test_helpers/pointers { Pointer }
+import ./test_helpers/wall { numbers, open_dialog, print_spiral, printed }
 
 with test_tabs, Chance = ChosenChance {}
-
-type Pointer = mouse | finger
-
-fn Pointer.open_toy(self, width: Int, height: Int) -> BrowserTab {
-  tab = open_blank_tab()
-  if self == :finger { tab.add_touch_screen() }
-  tab.resize(width, height)
-  tab.visit("/")
-  tab.set_frame_rate(10)
-  tab
-}
 
 // In pixels, from the window's top left corner.
 data Pixel { x: F64, y: F64 }
 
 // Comes down on whatever is there.
-fn Pointer.land(self, tab: BrowserTab, at: Pixel) {
+fn Pointer.land_at(self, tab: BrowserTab, at: Pixel) {
   around = if tab.is_visible(role(:dialog)) { role(:dialog) } else { css("html") }
   box = tab.bounding_box(around)
-  if self == :finger {
-    tab.finger_down(around, at.x - box.x, at.y - box.y)
-  } else {
-    tab.point_at(around, at.x - box.x, at.y - box.y)
-    tab.pointer_down()
-  }
+  @land(tab, around, at.x - box.x, at.y - box.y)
 }
 
-fn Pointer.slide(self, tab: BrowserTab, to: Pixel) {
+fn Pointer.slide_to(self, tab: BrowserTab, to: Pixel) {
   box = tab.bounding_box(css("html"))
-  (x, y) = (to.x - box.x, to.y - box.y)
-  if self == :finger { tab.finger_move(css("html"), x, y) } else { tab.point_at(css("html"), x, y) }
-}
-
-fn Pointer.lift(self, tab: BrowserTab) {
-  if self == :finger { tab.finger_up() } else { tab.pointer_up() }
+  @slide(tab, css("html"), to.x - box.x, to.y - box.y)
 }
 
 fn Pointer.press(self, tab: BrowserTab, at: Pixel) {
-  @land(tab, at)
+  @land_at(tab, at)
   @lift(tab)
 }
 
@@ -58,15 +39,6 @@ fn Pointer.press_twice(self, tab: BrowserTab, at: Pixel, gap: Duration) {
 fn middle_of(tab: BrowserTab, target: Str) -> Pixel {
   box = tab.bounding_box(target)
   Pixel { x: box.x + box.width / 2.0, y: box.y + box.height / 2.0 }
-}
-
-fn print_spiral(tab: BrowserTab) -> List<Height> {
-  wait(3500ms)
-  hold(tab, "Twist")
-  wait(3s)
-  tab.pointer_up()
-  wait(4s)
-  printed(tab)
 }
 
 test "a double tap on Put it back on leaves the pegs on, and a later tap there takes them off" {
@@ -117,7 +89,7 @@ table Closer | opener: Str            | button: Str {
 
 // Whether a press takes hold of the skin.
 fn Pointer.grips_at(self, tab: BrowserTab, at: Pixel) -> Bool {
-  @land(tab, at)
+  @land_at(tab, at)
   is_gripping = grips(tab) == 1
   @lift(tab)
   is_gripping
@@ -163,7 +135,7 @@ test "no kind of control answers the second press, even if it slides, or outlast
 
   // On so small a screen, each of these can be scrolled to lie behind Throw away.
   tab = pointer.open_toy(360, 540)
-  wait(3500ms)
+  wait_until_soaked()
   tab.set_frame_rate(1)
   tab.press("p")
   tab.type("Thickness", "7")
@@ -183,9 +155,9 @@ test "no kind of control answers the second press, even if it slides, or outlast
       pointer.press(tab, at)
       expect not tab.is_visible(role(:dialog))
       before = state(tab)
-      pointer.land(tab, at)
+      pointer.land_at(tab, at)
       wait(time_held)
-      if slide > 0.0 { pointer.slide(tab, Pixel { ..at, x: x + slide }) }
+      if slide > 0.0 { pointer.slide_to(tab, Pixel { ..at, x: x + slide }) }
       pointer.lift(tab)
       wait(100ms)
       expect state(tab) == before

@@ -1,5 +1,5 @@
 import test_tabs { BrowserTab, css, role, wait }
-import ./test_helpers/playing { hold, open_toy }
+import ./test_helpers/playing { hold, levels, open_toy }
 import ./test_helpers/wall { notices, numbers, open_dialog, throw_out }
 
 with test_tabs
@@ -16,7 +16,7 @@ test "a print has the ridges that were showing, even after drying and a reload" 
   hold(tab, "Pinch")
   wait(2s)
   tab.pointer_up()
-  slice = tab.attribute(css(".slice .skin"), "points") else panic("the slice has no points")
+  slice = levels(tab)
   tab.click("Press a print")
   tab.click("Dry")
   wait(1s)
@@ -24,10 +24,9 @@ test "a print has the ridges that were showing, even after drying and a reload" 
   open_dialog(tab, "Print 1")
 
   // The slice starts at column 36, and flat skin is drawn at a level of 22.
-  levels = slice.split(' ').list().filter_map(point => point.cut(',').1?.to_float())
   columns = List.filled_by(100, i => 46 + i)
-  ridges = columns.filter(x => levels[x - 36] < 19.0)
-  furrows = columns.filter(x => levels[x - 36] > 25.0)
+  ridges = columns.filter(x => slice[x - 36] < 19.0)
+  furrows = columns.filter(x => slice[x - 36] > 25.0)
   expect ridges.size > 15 and not inked_along(tab, 104, ridges).has(false)
   expect furrows.size > 15 and not inked_along(tab, 104, furrows).has(true)
 }

@@ -3,7 +3,7 @@ import test_tabs { css, wait }
 import ./fingertip { Fingertip }
 import ./grip { Tool }
 import ./test_helpers/playing {
-  furrows, grips, hold, levels, open_toy, reading, shades, touch_skin,
+  furrows, grips, hold, levels, open_toy, reading, shades, touch_skin, wait_until_soaked,
 }
 import ./toolbox { label }
 
@@ -18,7 +18,7 @@ fn crests(levels: [F64]) -> Int {
 test "the figures follow the pad as it soaks and dries, and the hand as it squeezes" {
   set_time_limit(120s)
   tab = open_toy()
-  wait(3500ms)
+  wait_until_soaked()
   expect tab.texts(css(".on-pad")) == ["soft pad, shrunk by 10.0%"]
   expect reading(tab) == ["Squeezed 10.0%", "Buckling!"]
   (gauge, filled) = (tab.bounding_box(css(".gauge")), tab.bounding_box(css(".gauge > div")))
@@ -83,7 +83,7 @@ test "choosing a color repaints the finger" {
 test "the gauge says over 50% under two, four or eight pinches, and comes back down" {
   set_time_limit(120s)
   tab = open_toy()
-  wait(3500ms)
+  wait_until_soaked()
   tab.click("Pinch")
   touch_skin(tab)
   wait(2s)

@@ -5,7 +5,7 @@ import ./chance { Chance }
 import ./test_helpers/measures { grain_near, peak, wrinkled_radius }
 import ./test_helpers/playing {
   ChosenChance, click_skin, grips, hold, is_on, levels, open_dry_toy, open_toy, pegs, pick, point,
-  reading, tap, touch_skin,
+  reading, tap, touch_skin, wait_until_soaked,
 }
 import ./test_helpers/wall { numbers, printed, stored_heights }
 
@@ -40,7 +40,7 @@ test "a face is pegged and printed, and goes smooth when its pegs are taken off"
 test "a peg squeezes as it's dragged, stays through drying, and comes off by a click or off the pad" {
   set_time_limit(240s)
   tab = open_toy()
-  wait(3500ms)
+  wait_until_soaked()
   pick(tab, ["Pegs", "Small", "Pinch"])
   click_skin(tab, 96.0, 64.0)
   wait(2s)

@@ -5,26 +5,20 @@ import ./chance { Chance }
 import ./skin { Height }
 import ./test_helpers/measures { are_alike, are_unlike, differences, on_soaked_pad, peak }
 import ./test_helpers/playing {
-  ChosenChance, click_skin, grips, hold, is_on, open_toy, pegs, pick, position, reading, wetness,
+  ChosenChance, click_skin, grips, hold, is_on, make_pattern, open_toy, pegs, pick, position,
+  reading, wait_until_soaked, wetness,
 }
-import ./test_helpers/wall { notices, numbers, printed, put_back, stored_heights, throw_out }
+import ./test_helpers/wall {
+  notices, numbers, print_spiral, printed, put_back, stored_heights, throw_out,
+}
 
 with test_tabs, Chance = ChosenChance {}
-
-fn work(tab: BrowserTab, tool: Str) {
-  hold(tab, tool)
-  wait(3s)
-  tab.pointer_up()
-  wait(4s)
-}
 
 // Print 1 is a spiral, which has since been spoiled.
 fn open_spoiled_toy() -> (BrowserTab, List<Height>) {
   tab = open_toy()
-  wait(3500ms)
-  work(tab, "Twist")
-  spiral = printed(tab)
-  work(tab, "Pinch")
+  spiral = print_spiral(tab)
+  make_pattern(tab, "Pinch")
   (tab, spiral)
 }
 
@@ -41,7 +35,7 @@ test "a spoiled spiral is put back, spoiled again, put back and dried, and no pr
   lasting = printed(tab)
   expect are_alike(lasting, spiral) and lasting != spiral
 
-  work(tab, "Pinch")
+  make_pattern(tab, "Pinch")
   spoiled = printed(tab)
   expect are_unlike(spoiled, spiral)
   put_back(tab, 1)
@@ -83,9 +77,7 @@ test "prints that are put back in turn each bring their own pattern, and leave o
 test "a print from before they had a thickness goes back on by keyboard, and Space then grips" {
   set_time_limit(240s)
   tab = open_toy()
-  wait(3500ms)
-  work(tab, "Twist")
-  spiral = printed(tab)
+  spiral = print_spiral(tab)
   tab.store_file("prints/1", "\{\"number\":1,\"heights\":{json.encode(spiral)}}".bytes)
   tab.reload()
   wait(5s)
@@ -194,12 +186,12 @@ test "on a finger that has dried smooth, a spiral goes back whole, but a held tw
   set_time_limit(240s)
   is_held = each(false, true)
   tab = open_toy()
-  wait(3500ms)
+  wait_until_soaked()
   if is_held {
     hold(tab, "Twist")
     wait(3s)
   } else {
-    work(tab, "Twist")
+    make_pattern(tab, "Twist")
   }
 
   print = printed(tab)

@@ -2,6 +2,7 @@ import test_tabs { BrowserTab, css, role, wait }
 import ./test_helpers/playing {
   furrows, grips, hold, open_dry_toy, open_toy, point, position, reading, shades,
 }
+import ./test_helpers/pointers { Pointer }
 
 with test_tabs
 
@@ -114,32 +115,7 @@ test "leaving the window lets go of the lamp" {
   expect position(tab, ".lamp") == [40.0, 60.0]
 }
 
-type Pointer = mouse | finger
 type Ending = lifted | lifted_under_dialog | window_left | interrupted
-
-fn Pointer.move(self, tab: BrowserTab, to: (F64, F64)) {
-  match self {
-    :mouse => point(tab, to.0, to.1)
-    :finger => tab.finger_move(css(".touch"), to.0, to.1)
-  }
-}
-
-// Drags whatever is at one place to another, and doesn't let go.
-fn Pointer.drag(self, tab: BrowserTab, from: (F64, F64), to: (F64, F64)) {
-  match self {
-    :mouse => {
-      point(tab, from.0, from.1)
-      tab.pointer_down()
-    }
-    :finger => tab.finger_down(css(".touch"), from.0, from.1)
-  }
-
-  @move(tab, to)
-}
-
-fn Pointer.lift(self, tab: BrowserTab) {
-  if self == :mouse { tab.pointer_up() } else { tab.finger_up() }
-}
 
 test "however a drag of the skin or the lamp ends, nothing goes on following the pointer" {
   set_time_limit(120s)
@@ -149,8 +125,9 @@ test "however a drag of the skin or the lamp ends, nothing goes on following the
   if pointer == :mouse and ending == :interrupted { return }
   tab = open_toy()
   tab.click("Squeeze")
-  (dragged, start) = each((".mark", (96.0, 104.0)), (".lamp", (15.0, 51.0)))
-  pointer.drag(tab, start, (40.0, 60.0))
+  (dragged, x, y) = each((".mark", 96.0, 104.0), (".lamp", 15.0, 51.0))
+  pointer.land(tab, css(".touch"), x, y)
+  pointer.slide(tab, css(".touch"), 40.0, 60.0)
   expect position(tab, dragged) == [40.0, 60.0]
   lamp = position(tab, ".lamp")
 
@@ -164,7 +141,7 @@ test "however a drag of the skin or the lamp ends, nothing goes on following the
     :window_left => {
       tab.hide()
       tab.show()
-      pointer.move(tab, (120.0, 120.0))
+      pointer.slide(tab, css(".touch"), 120.0, 120.0)
     }
     :interrupted => tab.cancel_touch()
   }

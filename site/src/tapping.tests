@@ -1,9 +1,10 @@
 // Fingers on the buttons, while others hold the skin or the lamp.
-import test_tabs { BrowserTab, css, open_blank_tab, wait }
+import test_tabs { BrowserTab, css, wait }
 import ./test_helpers/playing {
   grips, hold, is_on, open_toy, position, reading, spare_finger, tap, touch_button, touch_skin,
-  wetness,
+  wait_until_soaked, wetness,
 }
+import ./test_helpers/pointers { Pointer }
 import ./test_helpers/wall { numbers }
 
 with test_tabs
@@ -14,7 +15,7 @@ fn twists(tab: BrowserTab) -> Int { tab.count(css(".mark > [transform^=scale]"))
 test "a second finger picks a tool and a color, and dries, while the first keeps its pinch" {
   set_time_limit(120s)
   tab = open_toy()
-  wait(3500ms)
+  wait_until_soaked()
   tab.click("Pinch")
   touch_skin(tab)
   for button in ["Twist", "Cocoa", "Dry"] { tap(tab, button) }
@@ -202,12 +203,8 @@ test "fingers that rest on buttons at the same time each press their own" {
 
 test "on a phone or a tablet, a tap that wobbles neither scrolls nor loosens a grip" {
   set_time_limit(120s)
-  tab = open_blank_tab()
-  tab.add_touch_screen()
   (width, height) = each((390, 800), (820, 1180), (1024, 768))
-  tab.resize(width, height)
-  tab.visit("/")
-  tab.set_frame_rate(10)
+  tab = Pointer.finger.open_toy(width, height)
 
   // Either finger may be the first to come down.
   for taps, is_skin_first in [true, false] {

@@ -16,12 +16,17 @@ pub ChosenChance is Chance {
   }
 }
 
-// At ten frames a second the skin still takes all of its steps, and there's less to paint.
+// At this rate the skin still takes all of its steps, and there's less to paint.
+pub const frames_per_second = 10
+
 pub fn open_toy() -> BrowserTab {
   tab = open_tab("/")
-  tab.set_frame_rate(10)
+  tab.set_frame_rate(frames_per_second)
   tab
 }
+
+// The toy opens in the bath, which takes three seconds to finish.
+pub fn wait_until_soaked() { wait(3500ms) }
 
 // It's 0% soaked, and smooth.
 pub fn open_dry_toy() -> BrowserTab {
@@ -37,6 +42,14 @@ pub fn hold(tab: BrowserTab, tool: Str, x: F64 = 96.0, y: F64 = 104.0) {
   tab.click(tool)
   point(tab, x, y)
   tab.pointer_down()
+}
+
+// Holds the middle of the pad until the tool's pattern has formed, and then lets the skin settle.
+pub fn make_pattern(tab: BrowserTab, tool: Str) {
+  hold(tab, tool)
+  wait(3s)
+  tab.pointer_up()
+  wait(4s)
 }
 
 // Puts a finger on the skin, and keeps it there.

@@ -3,6 +3,7 @@ import json
 import test_tabs { BrowserTab, css, wait }
 import ../print { Print }
 import ../skin { Height }
+import ./playing { make_pattern, wait_until_soaked }
 
 // A click also shows that nothing covers its button. Enter reaches a button that's under a notice,
 // and isn't ignored straight after a dialog has closed.
@@ -55,4 +56,11 @@ pub fn printed(tab: BrowserTab) -> List<Height> {
   tab.press("p")
   wait(100ms)
   stored_heights(tab, numbers(tab).size)
+}
+
+// Soaks a toy that has just opened, twists a spiral into it, and presses a print of that.
+pub fn print_spiral(tab: BrowserTab) -> List<Height> {
+  wait_until_soaked()
+  make_pattern(tab, "Twist")
+  printed(tab)
 }
