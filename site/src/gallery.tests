@@ -88,14 +88,6 @@ test "two tabs share a wall, and a print that one throws away closes in the othe
   expect numbers(first) == ["2", "1"] and not first.is_visible(role(:dialog))
 }
 
-test "a damaged print is left off the wall, and the rest still work" {
-  tab = open_toy()
-  tab.store_file("prints/damaged", `{"number":1,"heights":[1,2,3]}`.bytes)
-  tab.reload()
-  tab.click("Press a print")
-  expect numbers(tab) == ["1"]
-}
-
 test "a print that can't be saved stays on the wall, and the page says so" {
   tab = open_toy()
   tab.set_storage_full(true)

@@ -1,15 +1,18 @@
-// Putting a print back on the finger.
+// Putting a print back on the finger, on the page. fingertip.tests tries it on a plain fingertip.
 import json
 import test_tabs { BrowserTab, css, role, wait }
 import ./chance { Chance }
+import ./print { Print }
 import ./skin { Height }
 import ./test_helpers/measures { are_alike, are_unlike, differences, on_soaked_pad, peak }
 import ./test_helpers/playing {
   ChosenChance, click_skin, grips, hold, is_on, make_pattern, open_toy, pegs, pick, position,
   reading, wait_until_soaked, wetness,
 }
+import ./test_helpers/samples { open_wall, sample, sample_key }
 import ./test_helpers/wall {
-  notices, numbers, print_spiral, printed, put_back, stored_heights, throw_out,
+  notices, numbers, open_dialog, print_spiral, printed, put_back, stored_heights, stored_print,
+  stored_text, throw_out,
 }
 
 with test_tabs, Chance = ChosenChance {}
@@ -206,4 +209,49 @@ test "on a finger that has dried smooth, a spiral goes back whole, but a held tw
   expect if is_held { differences(skin, print) > 300 } else { skin == print }
   wait(1900ms)
   expect are_alike(printed(tab), print) and stored_heights(tab, 1) == print
+}
+
+// No time passes, so the new print has the very heights that went back on.
+fn put_back_and_print(tab: BrowserTab, pinned: Str, key: Int) -> List<Height> {
+  open_dialog(tab, pinned)
+  tab.click("Put it back on")
+  tab.press("p")
+  wait(100ms)
+  stored_heights(tab, key)
+}
+
+test "each print puts back its own heights, even if another has the same number" {
+  set_time_limit(120s)
+  tab = open_wall()
+  twin = Print { ..sample(4), number: 2 }
+  tab.store_file("prints/d", json.encode(twin).bytes)
+  wait(100ms)
+  expect numbers(tab) == ["3", "2", "2", "1"]
+  for i, print in [sample(1), sample(2), twin, sample(3)] {
+    pinned = css(".wall li:nth-last-child({i + 1}) button")
+    expect put_back_and_print(tab, pinned, i + 1) == on_soaked_pad(print.heights)
+  }
+
+  for number in 1..=3 {
+    expect stored_print(tab, sample_key(number)) == sample(number)
+    expect stored_text(tab, sample_key(number)) == json.encode(sample(number))
+  }
+}
+
+test "two tabs put back their own prints, and one that's then thrown away stays on the finger" {
+  set_time_limit(120s)
+  first = open_wall()
+  second = open_toy()
+  open_dialog(first, "Print 1")
+  open_dialog(second, "Print 2")
+  for tab in [first, second] { tab.click("Put it back on") }
+  for button in ["Print 1", "Throw away"] { second.click(button) }
+  for tab in [first, second] { tab.press("p") }
+  wait(200ms)
+  for number in [1, 2] {
+    expect stored_heights(first, number) == on_soaked_pad(sample(number).heights)
+  }
+
+  expect stored_print(first, sample_key(1)) is none
+    and stored_print(first, sample_key(2)) == sample(2)
 }
