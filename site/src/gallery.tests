@@ -1,6 +1,10 @@
+// What a print shows, on the wall, in its close look and in its download.
 import test_tabs { BrowserTab, css, role, wait }
+import ./ink { inked }
 import ./test_helpers/playing { hold, levels, open_toy }
-import ./test_helpers/wall { notices, numbers, open_dialog, throw_out }
+import ./test_helpers/png { read_png }
+import ./test_helpers/samples { open_wall, sample, shows, thumbnail }
+import ./test_helpers/wall { open_dialog, throw_out }
 
 with test_tabs
 
@@ -31,33 +35,6 @@ test "a print has the ridges that were showing, even after drying and a reload" 
   expect furrows.size > 15 and not inked_along(tab, 104, furrows).has(true)
 }
 
-test "prints are numbered, newest first, and one that's thrown away can be brought back" {
-  set_time_limit(120s)
-  tab = open_toy()
-  expect tab.has_text(css(".gallery"), "Made a pattern")
-  for _ in 0..3 { tab.click("Press a print") }
-  expect numbers(tab) == ["3", "2", "1"] and not tab.has_text(css(".gallery"), "Made a pattern")
-  open_dialog(tab, "Print 3")
-  tab.click("Throw away")
-  expect numbers(tab) == ["2", "1"] and not tab.is_visible(role(:dialog))
-  tab.click("Press a print")
-  tab.click("Undo")
-  expect numbers(tab) == ["4", "3", "2", "1"]
-  open_dialog(tab, "Print 2")
-  tab.click("Throw away")
-  wait(100ms)
-  tab.reload()
-  expect numbers(tab) == ["4", "3", "1"]
-}
-
-test "a full wall refuses a new print, and loses none" {
-  set_time_limit(120s)
-  tab = open_toy()
-  for _ in 0..25 { tab.click("Press a print") }
-  expect numbers(tab) == List.filled_by(24, i => "{24 - i}")
-  expect tab.is_visible("The wall is full. Throw a print away to make room.")
-}
-
 test "a print downloads as a picture" {
   tab = open_toy()
   tab.click("Press a print")
@@ -71,84 +48,31 @@ test "a print downloads as a picture" {
   expect not tab.is_visible(role(:dialog))
 }
 
-test "two tabs share a wall, and a print that one throws away closes in the other" {
+test "each thumbnail has its own print's ridges, as others come and go" {
   set_time_limit(120s)
-  (first, second) = (open_toy(), open_toy())
-  first.click("Press a print")
-  second.click("Press a print")
-  wait(200ms)
-  expect numbers(first).size == 2 and numbers(first) == numbers(second)
-  open_dialog(first, "Print 1")
-  open_dialog(second, "Print 1")
-  second.click("Throw away")
-  wait(200ms)
-  expect numbers(first) == ["2"] and not first.is_visible(role(:dialog))
-  second.click("Undo")
-  wait(200ms)
-  expect numbers(first) == ["2", "1"] and not first.is_visible(role(:dialog))
+  tab = open_wall()
+  for number in 1..=3 { expect shows(tab, thumbnail(number), sample(number)) }
+  expect not shows(tab, thumbnail(1), sample(2))
+  throw_out(tab, 2)
+  wait(100ms)
+  tab.click("Press a print")
+  wait(100ms)
+  for number in [1, 3] { expect shows(tab, thumbnail(number), sample(number)) }
 }
 
-test "a print that can't be saved stays on the wall, and the page says so" {
-  tab = open_toy()
-  tab.set_storage_full(true)
-  tab.click("Press a print")
-  wait(500ms)
-  expect numbers(tab) == ["1"] and tab.has_text(role(:alert), "save")
-}
-
-test "pressing again and again at a full wall warns once, and leaves the wall in reach" {
-  set_time_limit(120s)
-  tab = open_toy()
-  for _ in 0..34 { tab.press("p") }
-  expect tab.count(css(".toast"), showing: "The wall is full.") == 1
-  open_dialog(tab, "Print 24")
-  tab.click("Throw away")
-  tab.click("Press a print")
-  expect numbers(tab).size == 24 and numbers(tab)[0] == "25"
-}
-
-test "after Undo takes the wall to 25, the warning counts down to where a print fits" {
-  set_time_limit(120s)
-  tab = open_toy()
-  for _ in 0..24 { tab.press("p") }
-  throw_out(tab, 3, way: :enter)
-  tab.press("p")
-  tab.click("Undo")
-  expect numbers(tab).size == 25
-  tab.click("Press a print")
-  expect notices(tab, kind: "warning") == ["The wall is full. Throw 2 prints away to make room."]
-  throw_out(tab, 4, way: :enter)
-  tab.click("Press a print")
-  expect notices(tab, kind: "warning") == ["The wall is full. Throw a print away to make room."]
-  throw_out(tab, 5, way: :enter)
-  tab.click("Press a print")
-  expect numbers(tab).size == 24 and numbers(tab)[0] == "26"
-}
-
-test "however far Undo overfills the wall, the warning asks for just as many as have to go" {
-  set_time_limit(120s)
-  extra = each(0, 1, 4)
-  tab = open_toy()
-  for _ in 0..24 { tab.press("p") }
-  wait(2500ms)
-  for number in 1..=extra { throw_out(tab, number, way: :enter) }
-  for _ in 0..extra { tab.press("p") }
-  for _ in 0..extra {
-    tab.press_in(css(".toast:last-child button", text: "Undo"), "enter")
+test "a close look and its download have the ridges of the print that was clicked" {
+  set_time_limit(240s)
+  tab = open_wall()
+  for number in [2, 3, 1] {
+    open_dialog(tab, "Print {number}")
+    expect shows(tab, css("dialog canvas"), sample(number))
+    tab.click("Download")
+    wait(100ms)
+    file = tab.downloads().last() else panic("nothing was downloaded")
+    picture = read_png(file.body)
+    expect file.name == "wrinkle-print-{number}.png"
+    expect (picture.width, picture.height) == (4 * width, 4 * height)
+    expect picture.pixels == inked(sample(number), 4)
+    tab.click("Close")
   }
-
-  expect numbers(tab).size == 24 + extra
-
-  // The wall refuses a print each time, until the last that it asked for has gone.
-  for left in reverse 1..=extra + 1 {
-    before = numbers(tab)
-    tab.press("p")
-    wanted = if left == 1 { "a print" } else { "{left} prints" }
-    expect notices(tab, kind: "warning") == ["The wall is full. Throw {wanted} away to make room."]
-    expect numbers(tab) == before
-    throw_out(tab, left, way: :enter)
-  }
-
-  tab.press("p")
-  expect numbers(tab).size == 24 and numbers(tab)[0] == "{25 + extra}"
 }

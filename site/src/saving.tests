@@ -42,6 +42,14 @@ fn open_full_toy() -> BrowserTab {
   tab
 }
 
+test "a print that can't be saved stays on the wall, and the page says so" {
+  tab = open_toy()
+  tab.set_storage_full(true)
+  tab.click("Press a print")
+  wait(500ms)
+  expect numbers(tab) == ["1"] and tab.has_text(role(:alert), "save")
+}
+
 test "a print that couldn't be saved is named until there's room, and is then saved whole" {
   set_time_limit(120s)
   tab = open_full_toy()

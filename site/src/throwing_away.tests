@@ -1,41 +1,28 @@
-// These start with three different prints on the wall, and tell them apart by their ridges.
-import test_tabs { css, wait }
-import ./grid { height, width }
-import ./ink { inked }
+// Throwing a print away, and Undo.
+import test_tabs { css, role, wait }
 import ./test_helpers/playing { open_toy }
-import ./test_helpers/png { read_png }
 import ./test_helpers/samples { open_wall, sample, sample_key, shows, thumbnail }
-import ./test_helpers/wall { open_dialog, stored_print, throw_out }
+import ./test_helpers/wall { numbers, open_dialog, stored_print, throw_out }
 
 with test_tabs
 
-test "each thumbnail has its own print's ridges, as others come and go" {
+test "prints are numbered, newest first, and one that's thrown away can be brought back" {
   set_time_limit(120s)
-  tab = open_wall()
-  for number in 1..=3 { expect shows(tab, thumbnail(number), sample(number)) }
-  expect not shows(tab, thumbnail(1), sample(2))
-  throw_out(tab, 2)
-  wait(100ms)
+  tab = open_toy()
+  expect tab.has_text(css(".gallery"), "Made a pattern")
+  for _ in 0..3 { tab.click("Press a print") }
+  expect numbers(tab) == ["3", "2", "1"] and not tab.has_text(css(".gallery"), "Made a pattern")
+  open_dialog(tab, "Print 3")
+  tab.click("Throw away")
+  expect numbers(tab) == ["2", "1"] and not tab.is_visible(role(:dialog))
   tab.click("Press a print")
+  tab.click("Undo")
+  expect numbers(tab) == ["4", "3", "2", "1"]
+  open_dialog(tab, "Print 2")
+  tab.click("Throw away")
   wait(100ms)
-  for number in [1, 3] { expect shows(tab, thumbnail(number), sample(number)) }
-}
-
-test "a close look and its download have the ridges of the print that was clicked" {
-  set_time_limit(240s)
-  tab = open_wall()
-  for number in [2, 3, 1] {
-    open_dialog(tab, "Print {number}")
-    expect shows(tab, css("dialog canvas"), sample(number))
-    tab.click("Download")
-    wait(100ms)
-    file = tab.downloads().last() else panic("nothing was downloaded")
-    picture = read_png(file.body)
-    expect file.name == "wrinkle-print-{number}.png"
-    expect (picture.width, picture.height) == (4 * width, 4 * height)
-    expect picture.pixels == inked(sample(number), 4)
-    tab.click("Close")
-  }
+  tab.reload()
+  expect numbers(tab) == ["4", "3", "1"]
 }
 
 test "Undo brings back every height of the print that it's for, while the skin moves on" {
@@ -54,6 +41,23 @@ test "Undo brings back every height of the print that it's for, while the skin m
     expect stored_print(tab, sample_key(number)) == sample(number)
       and shows(tab, thumbnail(number), sample(number))
   }
+}
+
+test "two tabs share a wall, and a print that one throws away closes in the other" {
+  set_time_limit(120s)
+  (first, second) = (open_toy(), open_toy())
+  first.click("Press a print")
+  second.click("Press a print")
+  wait(200ms)
+  expect numbers(first).size == 2 and numbers(first) == numbers(second)
+  open_dialog(first, "Print 1")
+  open_dialog(second, "Print 1")
+  second.click("Throw away")
+  wait(200ms)
+  expect numbers(first) == ["2"] and not first.is_visible(role(:dialog))
+  second.click("Undo")
+  wait(200ms)
+  expect numbers(first) == ["2", "1"] and not first.is_visible(role(:dialog))
 }
 
 test "two tabs that press, throw away and undo at once change no other print" {
