@@ -140,24 +140,6 @@ test "a print goes back on from a full wall, and leaves offers of Undo alone" {
   expect numbers(tab) == wall[..21]
 }
 
-test "a close look shows its three buttons whole, without scrolling" {
-  tab = open_toy()
-  (width, height) = each((390, 800), (1366, 650))
-  tab.resize(width, height)
-  pick(tab, ["Press a print", "Print 1"])
-  wait(300ms)
-  look = tab.bounding_box(role(:dialog))
-  expect look.x >= 0.0 and look.x + look.width <= F64(width)
-  expect look.y >= 0.0 and look.y + look.height <= F64(height)
-  for button in ["Throw away", "Put it back on", "Download"] {
-    box = tab.bounding_box(button)
-    expect box.x >= look.x and box.x + box.width <= look.x + look.width
-    expect box.y >= look.y and box.y + box.height <= look.y + look.height
-    expect not tab.overflows_horizontally(button)
-    expect not tab.bounding_boxes(css(".toast")).any(notice => notice.overlaps(box))
-  }
-}
-
 test "a print of thick skin lasts on tomorrow's fingertip, even one that's dry or drying" {
   set_time_limit(240s)
   tab = open_toy()

@@ -129,6 +129,12 @@ pub fn click_skin(tab: BrowserTab, x: F64, y: F64, path: [(F64, F64)] = []) {
   tab.pointer_up()
 }
 
+// Leaves three pegs in a row.
+pub fn leave_three_pegs(tab: BrowserTab) {
+  pick(tab, ["Pegs", "Small", "Twist"])
+  for x in [56.0, 96.0, 136.0] { click_skin(tab, x, 104.0) }
+}
+
 // Each head's size, tool and nearest cell, as in "Small Pinch 96 104".
 pub fn pegs(tab: BrowserTab) -> List<Text> {
   List.filled_by(tab.count(css(".peg")), i => {

@@ -1,4 +1,4 @@
-// Pegs on a plain fingertip.
+// Pegs on a plain fingertip, with no page.
 import shading { Vec2, direction, vec2 }
 import ./fingertip { Fingertip }
 import ./grid { pad_center }

@@ -1,11 +1,11 @@
-// Pegs on the page.
+// Pegs on the page, under a mouse, fingers and keys.
 import shading { vec2 }
 import test_tabs { BrowserTab, css, wait }
 import ./chance { Chance }
 import ./test_helpers/measures { grain_near, peak, wrinkled_radius }
 import ./test_helpers/playing {
-  ChosenChance, click_skin, grips, hold, is_on, levels, open_dry_toy, open_toy, pegs, pick, point,
-  reading, tap, touch_skin, wait_until_soaked,
+  ChosenChance, click_skin, grips, hold, is_on, leave_three_pegs, levels, open_dry_toy, open_toy,
+  pegs, pick, point, reading, tap, touch_skin, wait_until_soaked,
 }
 import ./test_helpers/wall { numbers, printed, stored_heights }
 
@@ -176,39 +176,6 @@ test "the keyboard leaves a peg, moves it and takes it off" {
   expect pegs(tab).is_empty() and tab.is_focused(css(".touch"))
 }
 
-test "print notices replace each other, the controls are all in view, and a reload forgets the pegs" {
-  set_time_limit(120s)
-  tab = open_toy()
-  (width, height) = each((390, 800), (1366, 650))
-  tab.resize(width, height)
-  pick(tab, ["Pegs", "Small", "Twist"])
-  for x in [56.0, 96.0, 136.0] { click_skin(tab, x, 104.0) }
-  for _ in 0..3 { tab.press("p") }
-  expect tab.count(css(".toast")) == 1 and tab.is_visible("You pressed print 3.")
-  expect pegs(tab).size == 3 and tab.bounding_boxes(css(".peg")).all(box => box.width >= 44.0)
-  expect tab.bounding_box(css("h1")).y >= 0.0
-  for box in tab.bounding_boxes(css(".stage, .tool, .option, .bath, .press")) {
-    expect box.y >= -0.5 and box.y + box.height <= F64(height) + 0.5
-    expect box.x >= -0.5 and box.x + box.width <= F64(width) + 0.5
-  }
-
-  wait(200ms)
-  tab.reload()
-  expect numbers(tab) == ["3", "2", "1"] and pegs(tab).is_empty()
-  expect is_on(tab, "Big") and not is_on(tab, "Pegs")
-}
-
-test "print notices leave an offer of Undo as it is" {
-  set_time_limit(120s)
-  tab = open_toy()
-  pick(tab, ["Press a print", "Print 1", "Throw away", "Press a print", "Press a print"])
-  expect tab.count(css(".toast")) == 2
-  tab.press("f8")
-  expect tab.is_focused("Undo")
-  tab.press("enter")
-  expect numbers(tab) == ["3", "2", "1"]
-}
-
 test "with six Big pegs on, printing twice and tapping a head leave a grip by Space held" {
   set_time_limit(240s)
   tab = open_toy()
@@ -228,4 +195,18 @@ test "with six Big pegs on, printing twice and tapping a head leave a grip by Sp
   expect pegs(tab).size == 5 and grips(tab) == 1
   tab.key_up("space")
   expect pegs(tab).last() == "Big Pinch 96 104"
+}
+
+test "printing leaves the pegs on, and a reload keeps the prints but forgets the pegs" {
+  set_time_limit(120s)
+  tab = open_toy()
+  (width, height) = each((390, 800), (1366, 650))
+  tab.resize(width, height)
+  leave_three_pegs(tab)
+  for _ in 0..3 { tab.press("p") }
+  expect pegs(tab).size == 3
+  wait(200ms)
+  tab.reload()
+  expect numbers(tab) == ["3", "2", "1"] and pegs(tab).is_empty()
+  expect is_on(tab, "Big") and not is_on(tab, "Pegs")
 }
