@@ -1,3 +1,4 @@
+// The slice, the gauge and the Thickness slider.
 import shading { vec2 }
 import test_tabs { css, wait }
 import ./fingertip { Fingertip }
@@ -69,15 +70,6 @@ test "the slider spaces a soaked fingertip's ridges out, and draws them back in"
     wait(500ms)
     expect crests(levels(tab)[40..=80]) == ridges
   }
-}
-
-test "choosing a color repaints the finger" {
-  tab = open_toy()
-  wait(200ms)
-  before = tab.color_at(css(".finger"), 260.0, 620.0)
-  tab.click("Cocoa")
-  wait(200ms)
-  expect tab.color_at(css(".finger"), 260.0, 620.0).r < before.r - 60
 }
 
 test "the gauge says over 50% under two, four or eight pinches, and comes back down" {

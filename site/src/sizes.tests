@@ -1,10 +1,12 @@
-// Small, Medium and Big grips on a plain fingertip.
+// Small, Medium and Big grips, on a plain fingertip and on the page.
 import shading { vec2 }
+import test_tabs { css, wait }
 import ./fingertip { Fingertip }
 import ./grid { index_of, pad_center }
 import ./grip { Grip, GripSize, Tool }
 import ./skin { Thickness }
 import ./test_helpers/measures { grain_near, peak, wrinkled_radius }
+import ./test_helpers/playing { grips, hold, open_dry_toy, open_toy, position, reading }
 
 // A checksum of every height, after a Big grip is dragged a little and held for three seconds.
 fn big_checksum(tool: Tool) -> Int {
@@ -82,5 +84,36 @@ test "thickness sets the spacing, whatever the size" {
   big = ridge_spacing(held(:pinch, :big, thickness: thickness))
   for size in [GripSize.small, :medium] {
     expect (ridge_spacing(held(:pinch, size, thickness: thickness)) / big).is_near(1.0, 0.15)
+  }
+}
+
+test "a Small or a Medium grip has a ring while it's held, and keeps the size that it began with"
+    with test_tabs {
+  set_time_limit(120s)
+  tab = open_toy()
+  expect tab.texts(css(".sizes [aria-pressed=true]")) == ["Big"]
+  for (size, next, reach) in [("Small", "Medium", "40"), ("Medium", "Big", "60")] {
+    tab.click(size)
+    hold(tab, "Pinch")
+    tab.press_in(next, "enter")
+    expect tab.texts(css(".sizes [aria-pressed=true]")) == [next]
+    expect tab.attribute(css(".ring"), "r") == reach and position(tab, ".mark") == [96.0, 104.0]
+    tab.pointer_up()
+    expect tab.count(css(".ring")) == 0
+  }
+
+  hold(tab, "Pinch")
+  expect grips(tab) == 1 and tab.count(css(".ring")) == 0
+}
+
+test "on a dry fingertip, the gauge reads the same at every size" with test_tabs {
+  set_time_limit(120s)
+  tab = open_dry_toy()
+  tab.click(each("Small", "Medium", "Big"))
+  for (tool, figure) in [("Pinch", "Squeezed 30.0%"), ("Squeeze", "Squeezed 17.0%")] {
+    hold(tab, tool)
+    wait(1500ms)
+    expect reading(tab) == [figure, "Buckling!"]
+    tab.pointer_up()
   }
 }

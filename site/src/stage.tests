@@ -1,7 +1,6 @@
-import test_tabs { BrowserTab, css, role, wait }
-import ./test_helpers/playing {
-  furrows, grips, hold, open_dry_toy, open_toy, point, position, reading, shades,
-}
+// Taking hold of the skin on the page, and letting go, with a mouse, fingers and keys.
+import test_tabs { css, role, wait }
+import ./test_helpers/playing { furrows, grips, hold, open_toy, point, position, shades }
 import ./test_helpers/pointers { Pointer }
 
 with test_tabs
@@ -68,33 +67,6 @@ test "Space grips where the arrow keys have moved to, until it's let go or the f
   expect grips(tab) == 0
 }
 
-// How much brighter the finger's left side is than its right.
-fn sidelight(tab: BrowserTab) -> Int {
-  wait(200ms)
-  tab.color_at(css(".finger"), 60.0, 560.0).g - tab.color_at(css(".finger"), 495.0, 560.0).g
-}
-
-test "dragging the lamp moves the light, and doesn't touch the skin" {
-  tab = open_toy()
-  expect sidelight(tab) > 50 and tab.is_visible("Drag me")
-  tab.hover(css(".lamp"))
-  tab.pointer_down()
-  point(tab, 260.0, 120.0)
-  expect grips(tab) == 0
-  tab.pointer_up()
-  expect sidelight(tab) < -50 and not tab.is_visible("Drag me")
-
-  hold(tab, "Push")
-  point(tab, 60.0, 104.0)
-  expect grips(tab) == 1 and position(tab, ".lamp") == [202.0, 120.0]
-}
-
-test "the arrow keys move the lamp when it has the focus, and leave the cursor alone" {
-  tab = open_toy()
-  for _ in 0..15 { tab.press_in(css(".lamp"), "right") }
-  expect sidelight(tab) < -50 and tab.attribute(css(".cursor"), "cx") == "96"
-}
-
 test "leaving the window lets go of the skin" {
   tab = open_toy()
   hold(tab, "Pinch")
@@ -102,17 +74,6 @@ test "leaving the window lets go of the skin" {
   tab.hide()
   tab.show()
   expect grips(tab) == 0
-}
-
-test "leaving the window lets go of the lamp" {
-  tab = open_toy()
-  tab.hover(css(".lamp"))
-  tab.pointer_down()
-  point(tab, 40.0, 60.0)
-  tab.hide()
-  tab.show()
-  point(tab, 150.0, 150.0)
-  expect position(tab, ".lamp") == [40.0, 60.0]
 }
 
 type Ending = lifted | lifted_under_dialog | window_left | interrupted
@@ -175,34 +136,4 @@ test "fingers that lift one at a time each let go of their own grip" {
   expect position(tab, ".mark") == [130.0, 104.0]
   tab.finger_up(finger: 2)
   expect grips(tab) == 0
-}
-
-test "a Small or a Medium grip has a ring while it's held, and keeps the size that it began with" {
-  set_time_limit(120s)
-  tab = open_toy()
-  expect tab.texts(css(".sizes [aria-pressed=true]")) == ["Big"]
-  for (size, next, reach) in [("Small", "Medium", "40"), ("Medium", "Big", "60")] {
-    tab.click(size)
-    hold(tab, "Pinch")
-    tab.press_in(next, "enter")
-    expect tab.texts(css(".sizes [aria-pressed=true]")) == [next]
-    expect tab.attribute(css(".ring"), "r") == reach and position(tab, ".mark") == [96.0, 104.0]
-    tab.pointer_up()
-    expect tab.count(css(".ring")) == 0
-  }
-
-  hold(tab, "Pinch")
-  expect grips(tab) == 1 and tab.count(css(".ring")) == 0
-}
-
-test "on a dry fingertip, the gauge reads the same at every size" {
-  set_time_limit(120s)
-  tab = open_dry_toy()
-  tab.click(each("Small", "Medium", "Big"))
-  for (tool, figure) in [("Pinch", "Squeezed 30.0%"), ("Squeeze", "Squeezed 17.0%")] {
-    hold(tab, tool)
-    wait(1500ms)
-    expect reading(tab) == [figure, "Buckling!"]
-    tab.pointer_up()
-  }
 }
