@@ -1,7 +1,7 @@
 // What a print shows, on the wall, in its close look and in its download.
 import test_tabs { BrowserTab, css, role, wait }
 import ./ink { inked }
-import ./test_helpers/playing { hold, levels, open_toy }
+import ./test_helpers/playing { hold, levels, open_toy, wait_until_soaked }
 import ./test_helpers/png { read_png }
 import ./test_helpers/samples { open_wall, sample, shows, thumbnail }
 import ./test_helpers/wall { open_dialog, throw_out }
@@ -75,4 +75,33 @@ test "a close look and its download have the ridges of the print that was clicke
     expect picture.pixels == inked(sample(number), 4)
     tab.click("Close")
   }
+}
+
+table Ink | r: Int | g: Int | b: Int {
+  blue    | 26     | 56     | 158
+  red     | 194    | 26     | 77
+  green   | 0      | 107    | 97
+  purple  | 107    | 41     | 153
+}
+
+// Goes by the darkest of some spots across the thumbnail. A little of the paper shows through it.
+fn ink_of(tab: BrowserTab, number: Int) -> Ink? {
+  box = tab.bounding_box(thumbnail(number))
+  spots = List.filled_by(30, i => {
+    tab.color_at(thumbnail(number), box.width * F64(35 + i) / 100.0, box.height * 0.4)
+  })
+
+  spot = try spots.min_by(spot => spot.r + spot.g + spot.b)
+  Ink.all.first_where(ink => {
+    [spot.r - ink.r, spot.g - ink.g, spot.b - ink.b].all(paler => 0 <= paler <= 30)
+  })
+}
+
+test "prints are inked blue, red, green and purple in turn" {
+  set_time_limit(120s)
+  tab = open_toy()
+  wait_until_soaked()
+  for _ in 0..5 { tab.press("p") }
+  wait(500ms)
+  for i, ink in [Ink.blue, :red, :green, :purple, :blue] { expect ink_of(tab, i + 1) == ink }
 }

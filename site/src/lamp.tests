@@ -1,6 +1,6 @@
 // Moving the lamp on the page. portrait.tests checks how it lights the skin.
 import test_tabs { BrowserTab, css, wait }
-import ./test_helpers/playing { grips, hold, open_toy, point, position }
+import ./test_helpers/playing { click_skin, grips, hold, open_toy, pegs, pick, point, position }
 
 with test_tabs
 
@@ -40,4 +40,18 @@ test "leaving the window lets go of the lamp" {
   tab.show()
   point(tab, 150.0, 150.0)
   expect position(tab, ".lamp") == [40.0, 60.0]
+}
+
+test "the lamp keeps clicks and drags from a head that's under it, until it's moved" {
+  set_time_limit(120s)
+  tab = open_toy()
+  pick(tab, ["Pegs", "Small", "Pinch"])
+  click_skin(tab, 96.0, 104.0)
+  click_skin(tab, 15.0, 51.0, [(96.0, 104.0)])
+  click_skin(tab, 96.0, 104.0)
+  expect pegs(tab) == ["Small Pinch 96 104"] and position(tab, ".lamp") == [96.0, 104.0]
+  click_skin(tab, 96.0, 104.0, [(140.0, 150.0)])
+  expect pegs(tab) == ["Small Pinch 96 104"] and position(tab, ".lamp") == [140.0, 150.0]
+  click_skin(tab, 96.0, 104.0)
+  expect pegs(tab).is_empty()
 }

@@ -28,6 +28,7 @@ test "with pegs on and prints pressed, the controls are all in view, and a head 
   tab = open_toy()
   (width, height) = each((390, 800), (1366, 650))
   tab.resize(width, height)
+  pick(tab, ["Pegs", "Small", "Twist"])
   leave_three_pegs(tab)
   for _ in 0..3 { tab.press("p") }
   expect pegs(tab).size == 3 and tab.bounding_boxes(css(".peg")).all(box => box.width >= 44.0)

@@ -4,8 +4,8 @@ import test_tabs { BrowserTab, css, wait }
 import ./chance { Chance }
 import ./test_helpers/measures { grain_near, peak, wrinkled_radius }
 import ./test_helpers/playing {
-  ChosenChance, click_skin, grips, hold, is_on, leave_three_pegs, levels, open_dry_toy, open_toy,
-  pegs, pick, point, reading, tap, touch_skin, wait_until_soaked,
+  ChosenChance, click_skin, grips, hold, is_on, leave_six_pegs, leave_three_pegs, levels,
+  open_dry_toy, open_toy, pegs, pick, point, reading, tap, touch_skin, wait_until_soaked,
 }
 import ./test_helpers/wall { numbers, printed, stored_heights }
 
@@ -68,10 +68,7 @@ test "a seventh grip gets one notice, and six pegs leave room for two fingers" {
   set_time_limit(240s)
   tab = open_toy()
   pick(tab, ["Pegs", "Small", "Squeeze"])
-  for x in [66.0, 126.0] {
-    for y in [74.0, 114.0, 154.0] { click_skin(tab, x, y) }
-  }
-
+  leave_six_pegs(tab)
   six = pegs(tab)
   expect six.size == 6 and tab.count(css(".toast")) == 0
   for _ in 0..20 { click_skin(tab, 96.0, 190.0) }
@@ -180,10 +177,7 @@ test "with six Big pegs on, printing twice and tapping a head leave a grip by Sp
   set_time_limit(240s)
   tab = open_toy()
   pick(tab, ["Pegs", "Pinch"])
-  for x in [66.0, 126.0] {
-    for y in [74.0, 114.0, 154.0] { click_skin(tab, x, y) }
-  }
-
+  leave_six_pegs(tab)
   tab.focus(css(".touch"))
   tab.key_down("space")
   wait(500ms)
@@ -202,6 +196,7 @@ test "printing leaves the pegs on, and a reload keeps the prints but forgets the
   tab = open_toy()
   (width, height) = each((390, 800), (1366, 650))
   tab.resize(width, height)
+  pick(tab, ["Pegs", "Small", "Twist"])
   leave_three_pegs(tab)
   for _ in 0..3 { tab.press("p") }
   expect pegs(tab).size == 3
@@ -209,4 +204,18 @@ test "printing leaves the pegs on, and a reload keeps the prints but forgets the
   tab.reload()
   expect numbers(tab) == ["3", "2", "1"] and pegs(tab).is_empty()
   expect is_on(tab, "Big") and not is_on(tab, "Pegs")
+}
+
+test "Space over a head starts a grip, which leaves no peg if Tab moves the focus first" {
+  set_time_limit(120s)
+  tab = open_toy()
+  pick(tab, ["Pegs", "Small", "Pinch"])
+  tab.press_in(css(".touch"), "space")
+  tab.key_down("space")
+  expect grips(tab) == 1 and pegs(tab) == ["Small Pinch 96 104"]
+  tab.press("tab")
+  tab.key_up("space")
+  expect grips(tab) == 0 and pegs(tab) == ["Small Pinch 96 104"] and tab.is_focused(css(".peg"))
+  tab.press("backspace")
+  expect pegs(tab).is_empty() and tab.is_focused(css(".touch"))
 }

@@ -3,7 +3,9 @@ import random
 import test_tabs { BrowserTab, css, role, wait }
 import ./chance { Chance }
 import ./test_helpers/playing { ChosenChance, open_toy }
-import ./test_helpers/wall { numbers, put_back, stored_heights, stored_print, throw_out, troubles }
+import ./test_helpers/wall {
+  notices, numbers, put_back, stored_heights, stored_print, throw_out, troubles,
+}
 
 with test_tabs, Chance = ChosenChance {}
 
@@ -109,6 +111,24 @@ test "prints that can't be saved take their places on the wall, and the browser 
   expect tab.has_text(css(".trouble"), "Prints 7, 8, 9,") and tab.is_visible(role(:alert))
   tab.reload()
   expect tab.browser_messages() == ["Leave site?"]
+}
+
+test "an unsaved print that's thrown away isn't named, until Undo brings it back to fail again" {
+  set_time_limit(120s)
+  tab = open_toy()
+  tab.set_storage_full(true)
+  for _ in 0..3 { tab.press("p") }
+  wait(100ms)
+  advice = "couldn't be saved. Throw some away to make room, or download them."
+  expect troubles(tab) == ["Prints 1, 2 and 3 {advice}"]
+  throw_out(tab, 2)
+  expect troubles(tab) == ["Prints 1 and 3 {advice}"]
+  tab.press_in("Undo", "enter")
+  wait(6s)
+  expect troubles(tab) == ["Prints 1, 2 and 3 {advice}"]
+  put_back(tab, 2)
+  expect notices(tab)
+    == ["Print 2 is back on the finger.", "Your changes couldn't be saved on this device."]
 }
 
 test "each of two tabs names its own unsaved print, and both get both once there's room" {

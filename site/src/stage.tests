@@ -1,7 +1,8 @@
 // Taking hold of the skin on the page, and letting go, with a mouse, fingers and keys.
-import test_tabs { css, role, wait }
-import ./test_helpers/playing { furrows, grips, hold, open_toy, point, position, shades }
+import test_tabs { BrowserTab, css, role, wait }
+import ./test_helpers/playing { furrows, grips, hold, open_toy, pegs, point, position, shades }
 import ./test_helpers/pointers { Pointer }
+import ./test_helpers/wall { notices }
 
 with test_tabs
 
@@ -65,6 +66,29 @@ test "Space grips where the arrow keys have moved to, until it's let go or the f
   expect grips(tab) == 1
   tab.focus("Push")
   expect grips(tab) == 0
+}
+
+fn cursor(tab: BrowserTab) -> List<Text> {
+  ["cx", "cy"].filter_map(name => tab.attribute(css(".cursor"), name))
+}
+
+test "the cursor stops at the grid's corners, where Space leaves no peg and brings no notice" {
+  set_time_limit(120s)
+  tab = open_toy()
+  tab.click("Pegs")
+  tab.focus(css(".touch"))
+  for _ in 0..30 {
+    for key in ["left", "up"] { tab.press(key) }
+  }
+
+  expect cursor(tab) == ["0", "0"]
+  tab.press("space")
+  expect pegs(tab).is_empty() and notices(tab).is_empty()
+  for _ in 0..50 {
+    for key in ["right", "down"] { tab.press(key) }
+  }
+
+  expect cursor(tab) == ["192", "256"]
 }
 
 test "leaving the window lets go of the skin" {

@@ -80,3 +80,24 @@ test "two tabs that press, throw away and undo at once change no other print" {
     }
   }
 }
+
+test "Undo lasts ten seconds, and a number that's thrown away isn't reused until a reload" {
+  set_time_limit(120s)
+  tab = open_toy()
+  for _ in 0..2 { tab.press("p") }
+  wait(3s)
+  throw_out(tab, 2)
+  wait(9500ms)
+  expect tab.is_visible("Undo")
+  wait(1s)
+  expect not tab.is_visible("Undo")
+  tab.press("p")
+  expect numbers(tab) == ["3", "1"]
+
+  throw_out(tab, 3)
+  wait(500ms)
+  tab.reload()
+  expect not tab.is_visible("Undo")
+  tab.click("Press a print")
+  expect numbers(tab) == ["2", "1"]
+}

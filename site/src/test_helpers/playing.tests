@@ -129,10 +129,15 @@ pub fn click_skin(tab: BrowserTab, x: F64, y: F64, path: [(F64, F64)] = []) {
   tab.pointer_up()
 }
 
-// Leaves three pegs in a row.
+// These two need Pegs to be on. Neither leaves a head over (96, 190).
 pub fn leave_three_pegs(tab: BrowserTab) {
-  pick(tab, ["Pegs", "Small", "Twist"])
   for x in [56.0, 96.0, 136.0] { click_skin(tab, x, 104.0) }
+}
+
+pub fn leave_six_pegs(tab: BrowserTab) {
+  for x in [66.0, 126.0] {
+    for y in [74.0, 114.0, 154.0] { click_skin(tab, x, y) }
+  }
 }
 
 // Each head's size, tool and nearest cell, as in "Small Pinch 96 104".
