@@ -6,6 +6,7 @@ import ./commands
 import ./gallery { Gallery }
 import ./help { Help }
 import ./inside { Inside }
+import ./notices
 import ./scenery { Weather }
 import ./stage { Stage }
 import ./toolbox { Toolbox }
@@ -13,6 +14,10 @@ import ./tones { Tones }
 import ./toy
 
 const config = site.Config { wasm: ["site/src/engine"] }
+
+// A notice is replaced by finding it among the others, so they all go through notices.stet.
+claim never uses toasts.show except [notices.tell]
+claim never uses toasts.show_with_button except [notices.warn, notices.offer_undo]
 
 with Chance = RealChance {}
 

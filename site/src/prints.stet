@@ -1,6 +1,6 @@
 // What a player can do with the wall's prints.
-import widgets/toasts
 import ./chance { Chance }
+import ./notices
 import ./print { Print }
 import ./saving
 import ./toy
@@ -21,7 +21,7 @@ pub fn press() {
 
   // Undo, or another tab, can take the wall past its limit.
   must_go = @keys.size + 1 - most_prints
-  if must_go > 0 { warn_of_full_wall(must_go) } else { announce(take_print()) }
+  if must_go > 0 { notices.warn_of_full_wall(must_go) } else { notices.tell_of_press(take_print()) }
 }
 
 // Returns its number.
@@ -36,24 +36,6 @@ fn take_print() -> Int {
   print.number
 }
 
-// A plain toast can't be withdrawn, so this presses Dismiss on the last print's, which is the only
-// one of its kind. A toast with a button could be, but it would take F8 away from an Undo.
-fn announce(number: Int) {
-  toasts.show("You pressed print {number}.", kind: :success, duration: 2s)
-
-  // This happens once the new one has been drawn, at the top of the list.
-  Window.click_match(".toast[data-kind=success] button", 1)
-}
-
-// Plain warnings would pile up. One with a button goes when its action restarts.
-action warn_of_full_wall(must_go: Int) {
-  restart if running
-
-  wanted = if must_go == 1 { "a print" } else { "{must_go} prints" }
-  warning = "The wall is full. Throw {wanted} away to make room."
-  _ = await toasts.show_with_button(warning, "OK", kind: :warning, duration: 5s)
-}
-
 pub fn put_back(key: Str) {
   // The fingertip is given the print that has this key, and no other.
   claim before toy.put_back(given) { last saving.find(key) returned found and found == given }
@@ -65,11 +47,7 @@ pub fn put_back(key: Str) {
 
   print = saving.find(key) else return
   toy.put_back(print)
-  toasts.show("Print {print.number} is back on the finger.")
-
-  // This dismisses the last such notice, as `announce` does. An offer of Undo is of the same kind,
-  // but has a second button.
-  Window.click_match(".toast[data-kind=info] button:only-of-type", 1)
+  notices.tell_of_put_back(print.number)
 }
 
 pub action throw_away(key: Text) {
@@ -78,7 +56,5 @@ pub action throw_away(key: Text) {
   print = saving.find(key) else return
   saving.remove(key)
   @thrown_numbers.push(print.number)
-  if await toasts.show_with_button("You threw print {print.number} away.", "Undo") {
-    saving.add(key, print)
-  }
+  if await notices.offer_undo(print.number) { saving.add(key, print) }
 }

@@ -1,7 +1,7 @@
 // Keeps the wall's prints in this browser, and holds on to those that it has no room for.
 import browser
 import storage
-import widgets/toasts
+import ./notices
 import ./print { Print }
 
 const time_between_tries = 5s
@@ -89,11 +89,7 @@ task warn_of_failed_removal {
   warn()
 }
 
-// Plain warnings would pile up. One with a button goes when its action restarts.
-action warn() {
-  restart if running
-
-  if @is_refused { return }
-  warning = "Your changes couldn't be saved on this device."
-  _ = await toasts.show_with_button(warning, "OK", kind: :error)
+// If the browser refuses its storage, the line by the wall says all that there is to say.
+fn warn() {
+  if @is_refused { notices.warn_of_failed_save.stop() } else { notices.warn_of_failed_save() }
 }

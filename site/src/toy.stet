@@ -1,12 +1,12 @@
 // The fingertip that's on the page, and the clock that runs it.
 import shading { Vec2 }
-import widgets/toasts
 import ./chance { Chance }
 import ./engine
 import ./fingertip { Fingertip, Treatment, steps_per_second }
-import ./grip { GripSize, PegNumber, Tool, peg_count }
+import ./grip { GripSize, PegNumber, Tool }
 import ./lamp { Lamp }
 import ./leaving { wait_until_left }
+import ./notices
 import ./portrait { Scene, Tone }
 import ./print { Print }
 import ./skin { Skin, Thickness }
@@ -73,16 +73,8 @@ pub fn drag(pointer: Int, to: Vec2) {
 
 pub fn lift(pointer: Int) {
   is_refused = @finger.hand.lift(pointer, @is_pegging)
-  if is_refused { warn_of_no_peg() }
+  if is_refused { notices.warn_of_no_peg() }
   release(pointer)
-}
-
-// Plain warnings would pile up. One with a button goes when its action restarts.
-action warn_of_no_peg() {
-  restart if running
-
-  warning = "All {peg_count} pegs are in use. Take one off first."
-  _ = await toasts.show_with_button(warning, "OK", kind: :warning, duration: 5s)
 }
 
 pub fn release(pointer: Int) {
