@@ -178,7 +178,7 @@ fn Fingertip.step(edit self) {
   }
 
   // No peg moves or slackens, whatever the treatment or the thickness.
-  claim every grip in old @hand.grips { grip.peg is none or @hand.keeps(grip) }
+  claim every grip in old @hand.grips { not grip.is_peg() or @hand.keeps(grip) }
 
   @treat()
   @hand.step()

@@ -22,12 +22,22 @@ const longest_pull: F32 = 20
 pub const peg_count = 6
 pub type PegNumber = Int where 1 <= it <= peg_count
 
-// A peg holds a grip in place of a pointer.
-pub data Peg {
-  number: PegNumber,
-  // From the grip's center to where the head was last pressed.
-  grasp: Vec2 = vec2(0, 0),
-  // Whether that press has gone too far to be a tap.
+// What's holding a grip. A pointer is a mouse, a finger or the keyboard.
+pub type Hold =
+  // Nothing is, so it's springing back.
+  | loose
+  // A pointer is on the skin.
+  | held(pointer: Int)
+  // A peg holds it, in place of a pointer.
+  | pegged(number: PegNumber)
+  // A peg holds it, and a pointer is on that peg's head.
+  | head_pressed(number: PegNumber, press: HeadPress)
+
+pub data HeadPress {
+  pointer: Int,
+  // From the grip's center to where the pointer came down.
+  grasp: Vec2,
+  // Whether it has gone too far to be a tap.
   is_dragged: Bool = false,
 }
 
@@ -42,29 +52,35 @@ pub data Grip {
   // Which way the pointer has been circling, from -1 to 1, where 1 is clockwise.
   turn: F32 = 1,
   strength: Strength = 0,
-  // The pointer that's holding it, or its peg's head, until that lets go.
-  holder: Int?,
-  peg: Peg? = none,
+  hold: Hold,
 }
 
-// Neither a pointer nor a peg is holding it, so it's springing back.
-pub fn Grip.is_loose(self) -> Bool { @holder is none and @peg is none }
-
-pub fn Grip.has_peg(self, number: Int) -> Bool { @peg is some(peg) and peg.number == number }
-
-pub fn Grip.drag_to(edit self, pointer: Vec2) {
-  // A peg that's dragged keeps its tool, size, direction and strength.
-  claim if old @peg is not none {
-    @peg is not none and identical(self, Grip { ..old self, center: @center, peg: @peg })
+// The pointer that's on the skin here, or on the peg's head.
+pub fn Grip.pointer(self) -> Int? {
+  match @hold {
+    :held(pointer) => pointer
+    :head_pressed(_, press) => press.pointer
+    :loose | :pegged(_) => none
   }
+}
 
+pub fn Grip.peg(self) -> PegNumber? {
+  match @hold {
+    :pegged(number) | :head_pressed(number, _) => number
+    :loose | :held(_) => none
+  }
+}
+
+// Claims ask these two, and not the two above, so that a slip in those would show.
+pub spec fn Grip.is_under(self, pointer: Int) -> Bool {
+  @hold == :held(pointer) or (@hold is :head_pressed(_, press) and press.pointer == pointer)
+}
+
+pub spec fn Grip.is_peg(self) -> Bool { @hold is :pegged(_) | :head_pressed(_, _) }
+
+// Works the tool, as a pointer that's on the skin moves.
+pub fn Grip.pull_to(edit self, pointer: Vec2) {
   pull = pointer - @center
-  if edit @peg is some(peg) {
-    if (pull - peg.grasp).length() >= shortest_drag { peg.is_dragged = true }
-    if peg.is_dragged { @center = pointer - peg.grasp }
-    return
-  }
-
   match @tool {
     :push => {
       @pull = limited(pull, longest_pull / @size.reduction)
@@ -79,16 +95,26 @@ pub fn Grip.drag_to(edit self, pointer: Vec2) {
   }
 }
 
-// A peg that's left with no pad under it comes off.
-pub fn Grip.let_go(edit self) {
-  @holder = none
-  if not has_pad(@center) { @peg = none }
+// Carries the whole grip along with a pointer that's on its peg's head, once that isn't a tap.
+pub fn Grip.drag_head_to(edit self, pointer: Vec2) {
+  if edit @hold is :head_pressed(_, press) {
+    if (pointer - @center - press.grasp).length() >= shortest_drag { press.is_dragged = true }
+    if press.is_dragged { @center = pointer - press.grasp }
+  }
 }
 
-// A pointer that was on the peg's head is left holding nothing.
-pub fn Grip.take_peg_off(edit self) {
-  if @peg is not none { @holder = none }
-  @peg = none
+// Leaves a peg here, with no pointer on it. If there's no pad under it, it comes off.
+pub fn Grip.set_peg_down(edit self, number: PegNumber) {
+  @hold = if has_pad(@center) { :pegged(number) } else { :loose }
+}
+
+// Takes away any pointer that's on it.
+pub fn Grip.release(edit self) {
+  match @hold {
+    :held(_) => @hold = :loose
+    :head_pressed(number, _) => @set_peg_down(number)
+    :loose | :pegged(_) => {}
+  }
 }
 
 // The line that a pinch closes along. It's level until the pointer has clearly moved.

@@ -2,7 +2,7 @@
 // springing back.
 import shading { Vec2, vec2 }
 import ./grid { cell_count, has_pad, height, index_of, width }
-import ./grip { Grip, GripSize, Peg, PegNumber, Tool, full_strength, peg_count }
+import ./grip { Grip, GripSize, HeadPress, PegNumber, Tool, full_strength, peg_count }
 
 // Each grip takes time to work out, so this limits how far a flurry of taps can slow the page.
 const most_grips = 8
@@ -17,12 +17,12 @@ pub fn Hand.new() -> Hand { Hand { grips: [] } }
 
 pub fn Hand.is_holding(self) -> Bool {
   // A peg counts as a touch.
-  claim result == any grip in @grips { grip.holder is not none or grip.peg is not none }
+  claim result == any grip in @grips { grip.hold is :held(_) or grip.is_peg() }
 
-  @grips.any(grip => not grip.is_loose())
+  @grips.any(grip => grip.hold is not :loose)
 }
 
-pub fn Hand.pegged(self) -> List<Grip> { @grips.filter(grip => grip.peg is not none) }
+pub fn Hand.pegged(self) -> List<Grip> { @grips.filter(grip => grip.peg() is not none) }
 
 // The grip is still on the skin, as it was or tighter.
 pub spec fn Hand.keeps(self, grip: Grip) -> Bool {
@@ -34,22 +34,22 @@ pub spec fn Hand.keeps(self, grip: Grip) -> Bool {
 // No grip or peg has come or changed, apart from any that the pointer was holding.
 spec fn Hand.differs_only_under(self, pointer: Int, before: Hand) -> Bool {
   @grips.size == before.grips.size
-    and every i, grip in before.grips { grip.holder == pointer or identical(@grips[i], grip) }
+    and every i, grip in before.grips { grip.is_under(pointer) or identical(@grips[i], grip) }
 }
 
 // If there's no room, the oldest grip that's been let go makes way. If they're all held or pegged,
 // the new touch is ignored.
 pub fn Hand.press(edit self, pointer: Int, tool: Tool, at: Vec2, size: GripSize = :big) {
   // A peg never makes way.
-  claim every grip in old @grips { grip.peg is none or grip.holder == pointer or @keeps(grip) }
+  claim every grip in old @grips { not grip.is_peg() or grip.is_under(pointer) or @keeps(grip) }
 
   @release(pointer)
   if @grips.size >= most_grips {
-    oldest = @grips.find_where(grip => grip.is_loose()) else return
+    oldest = @grips.find_where(grip => grip.hold is :loose) else return
     _ = @grips.remove(oldest)
   }
 
-  @grips.push(Grip { tool, size, center: at, strength: first_strength, holder: pointer })
+  @grips.push(Grip { tool, size, center: at, strength: first_strength, hold: :held(pointer) })
 }
 
 // Heads can overlap, so this takes the nearest, unless another pointer has it already.
@@ -61,9 +61,8 @@ pub fn Hand.press_head(edit self, pointer: Int, at: Vec2) {
   @release(pointer)
   nearest = @nearest_peg(at) else return
   for edit grip in @grips {
-    if grip.has_peg(nearest) and grip.holder is none {
-      grip.peg = Peg { number: nearest, grasp: at - grip.center }
-      grip.holder = pointer
+    if grip.hold == :pegged(nearest) {
+      grip.hold = :head_pressed(nearest, HeadPress { pointer, grasp: at - grip.center })
     }
   }
 }
@@ -72,10 +71,10 @@ pub fn Hand.press_head(edit self, pointer: Int, at: Vec2) {
 fn Hand.nearest_peg(self, at: Vec2) -> PegNumber? {
   var nearest: PegNumber? = none, least: F32 = 0
   for grip in @grips {
-    peg = grip.peg else continue
+    number = grip.peg() else continue
     distance = (grip.center - at).length()
     if nearest is none or distance <= least {
-      nearest = peg.number
+      nearest = number
       least = distance
     }
   }
@@ -85,11 +84,20 @@ fn Hand.nearest_peg(self, at: Vec2) -> PegNumber? {
 
 pub fn Hand.drag(edit self, pointer: Int, to: Vec2) {
   // A pointer that only passes over the skin never takes hold of it, or keeps a grip from fading.
-  claim if not (old @grips).any(grip => grip.holder == pointer) { identical(self, old self) }
+  claim if every grip in old @grips { not grip.is_under(pointer) } { identical(self, old self) }
   claim @differs_only_under(pointer, old self)
 
+  // A peg that's dragged keeps its tool, size, direction and strength.
+  claim every i, grip in old @grips {
+    if grip.is_peg() {
+      @grips[i].is_peg()
+        and identical(@grips[i], Grip { ..grip, center: @grips[i].center, hold: @grips[i].hold })
+    }
+  }
+
   for edit grip in @grips {
-    if grip.holder == pointer { grip.drag_to(to) }
+    if grip.pointer() != pointer { continue }
+    if grip.hold is :held(_) { grip.pull_to(to) } else { grip.drag_head_to(to) }
   }
 }
 
@@ -97,94 +105,95 @@ pub fn Hand.drag(edit self, pointer: Int, to: Vec2) {
 pub fn Hand.lift(edit self, pointer: Int, is_pegging: Bool) -> Bool {
   claim @differs_only_under(pointer, old self)
 
-  held = @grips.find_where(grip => grip.holder == pointer) else return false
+  held = @grips.find_where(grip => grip.pointer() == pointer) else return false
   spare = @spare_peg()
   edit grip = @grips[held]
-  is_tap = grip.peg is some(peg) and not peg.is_dragged
-  wants_peg = is_pegging and grip.peg is none and has_pad(grip.center)
-  if is_tap { grip.take_peg_off() }
-  if wants_peg { grip.peg = spare }
+  is_tap = grip.hold is :head_pressed(_, press) and not press.is_dragged
+  wants_peg = is_pegging and grip.hold is :held(_) and has_pad(grip.center)
+  if is_tap { grip.hold = :loose }
+  if wants_peg and spare is some(number) { grip.hold = :pegged(number) }
   @release(pointer)
   wants_peg and spare is none
 }
 
-fn Hand.spare_peg(self) -> Peg? {
+fn Hand.spare_peg(self) -> PegNumber? {
   for number in 1..=peg_count {
-    if not @grips.any(grip => grip.has_peg(number)) { return Peg { number } }
+    if not @grips.any(grip => grip.peg() == number) { return number }
   }
 
   none
 }
 
+// In these three, a pointer that was on a peg's head is left holding nothing.
 pub fn Hand.move_peg(edit self, number: PegNumber, stride: Vec2) {
   for edit grip in @grips {
-    if grip.has_peg(number) {
+    if grip.peg() == number {
       grip.center += stride
-      grip.let_go()
+      grip.set_peg_down(number)
     }
   }
 }
 
 pub fn Hand.take_peg_off(edit self, number: PegNumber) {
   for edit grip in @grips {
-    if grip.has_peg(number) { grip.take_peg_off() }
+    if grip.peg() == number { grip.hold = :loose }
   }
 }
 
 pub fn Hand.take_pegs_off(edit self) {
-  claim every grip in @grips { grip.peg is none }
-  claim every grip in old @grips { grip.peg is not none or @keeps(grip) }
-  claim if every grip in old @grips { grip.holder is none } { not @is_holding() }
+  claim every grip in @grips { not grip.is_peg() }
+  claim every grip in old @grips { grip.is_peg() or @keeps(grip) }
+  claim if every grip in old @grips { grip.hold is not :held(_) } { not @is_holding() }
 
-  for edit grip in @grips { grip.take_peg_off() }
+  for edit grip in @grips {
+    if grip.peg() is not none { grip.hold = :loose }
+  }
 }
 
 // There's no new peg, and each one that had pad under it is as it was, apart from who's holding it.
 spec fn Hand.has_pegs_left_by(self, before: Hand) -> Bool {
   @grips.size == before.grips.size and every i, grip in before.grips {
-    if grip.peg is none or has_pad(grip.center) {
-      identical(@grips[i], Grip { ..grip, holder: @grips[i].holder })
+    if not grip.is_peg() or has_pad(grip.center) {
+      identical(@grips[i], grip) or match grip.hold {
+        :held(_) => identical(@grips[i], Grip { ..grip, hold: :loose })
+        :head_pressed(number, _) => identical(@grips[i], Grip { ..grip, hold: :pegged(number) })
+        :loose | :pegged(_) => false
+      }
     }
   }
 }
 
 // Ends a touch. By itself, this leaves no new peg, and isn't a tap on a head.
 pub fn Hand.release(edit self, pointer: Int) {
-  claim every grip in @grips { grip.holder != pointer }
+  claim every grip in @grips { not grip.is_under(pointer) }
   claim @differs_only_under(pointer, old self)
   claim @has_pegs_left_by(old self)
 
   // Once the last pointer lets go, skin with no pegs is untouched.
-  claim if every grip in old @grips {
-    grip.peg is none and (grip.holder is none or grip.holder == pointer)
-  } {
+  claim if every grip in old @grips { grip.hold is :loose or grip.hold == :held(pointer) } {
     not @is_holding()
   }
 
   for edit grip in @grips {
-    if grip.holder == pointer { grip.let_go() }
+    if grip.pointer() == pointer { grip.release() }
   }
 }
 
 pub fn Hand.release_all(edit self) {
   claim @has_pegs_left_by(old self)
-  claim every grip in @grips { grip.holder is none }
-  claim if every grip in old @grips { grip.peg is none } { not @is_holding() }
+  claim every grip in @grips { grip.hold is :loose | :pegged(_) }
+  claim if every grip in old @grips { not grip.is_peg() } { not @is_holding() }
 
-  for edit grip in @grips {
-    if grip.holder is not none { grip.let_go() }
-  }
+  for edit grip in @grips { grip.release() }
 }
 
 // Nothing is held or pegged, and the last grip will be gone after this many steps.
 pub spec fn Hand.is_off_within(self, steps: Int) -> Bool {
-  every grip in @grips {
-    grip.holder is none and grip.peg is none and grip.strength < steps
-  }
+  every grip in @grips { grip.hold is :loose and grip.strength < steps }
 }
 
 pub fn Hand.step(edit self) {
-  claim every grip in old @grips { grip.peg is none or @keeps(grip) }
+  claim every grip in old @grips { not grip.is_peg() or @keeps(grip) }
   claim every steps: Int {
     if old @is_off_within(steps) { @is_off_within(steps - 1) }
   }
@@ -193,7 +202,7 @@ pub fn Hand.step(edit self) {
 }
 
 fn stepped(grip: Grip) -> Grip? {
-  if not grip.is_loose() {
+  if grip.hold is not :loose {
     return Grip { ..grip, strength: min(grip.strength + tightening, full_strength) }
   }
 

@@ -42,7 +42,7 @@ test "a squeeze closes from all sides, and follows the pointer" {
 test "no grip moves skin that's beyond its reach" {
   size = each(GripSize.all)
   for tool in Tool.all {
-    grip = Grip { tool, size, center: vec2(0, 0), pull: vec2(20, 0), holder: 1 }
+    grip = Grip { tool, size, center: vec2(0, 0), pull: vec2(20, 0), hold: :held(1) }
 
     // A cell is squeezed when its neighbors move, so the movement has to end sooner.
     expect grip.movement_at(vec2(size.reach - 2.0, 0)).length() == 0.0
@@ -57,19 +57,19 @@ test "each pointer moves and lets go of its own grip" {
   hand.drag(1, vec2(50, 50))
   expect hand.grips.map(grip => grip.center) == [pad_center, vec2(20, 20)]
   hand.wait(41)
-  expect hand.grips.map(grip => grip.holder) == [some(2)]
+  expect hand.grips.map(grip => grip.pointer()) == [some(2)]
 }
 
 test "a pointer that presses twice holds only its newer grip" {
   var hand = holding(:pinch)
   hand.press(1, :twist, pad_center)
-  expect hand.grips.filter(grip => grip.holder == 1).map(grip => grip.tool) == [Tool.twist]
+  expect hand.grips.filter(grip => grip.pointer() == 1).map(grip => grip.tool) == [Tool.twist]
 }
 
 test "a flurry of taps never knocks off a grip that's held" {
   var hand = holding(:twist)
   for _ in 0..20 { hand.press(2, :push, pad_center) }
-  expect hand.grips.size == 8 and hand.grips[0].holder == 1
+  expect hand.grips.size == 8 and hand.grips[0].pointer() == 1
   for pointer in 3..20 { hand.press(pointer, :push, pad_center) }
-  expect hand.grips.filter_map(grip => grip.holder) == [1, 2, 3, 4, 5, 6, 7, 8]
+  expect hand.grips.filter_map(grip => grip.pointer()) == [1, 2, 3, 4, 5, 6, 7, 8]
 }

@@ -7,7 +7,7 @@ fn degrees_of(way: Vec2) -> F32 { way.y.atan2(way.x).to_degrees() }
 pub view GripMark(grip: Grip) {
   <g class="mark" transform="translate({grip.center.x} {grip.center.y})">
     if grip.size != :big { <circle class="ring" r={F64(grip.size.reach)}/> }
-    if grip.peg is none { <Arrows grip={grip}/> }
+    if grip.hold is :held(_) { <Arrows grip={grip}/> }
   </g>
 }
 

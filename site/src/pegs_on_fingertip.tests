@@ -60,7 +60,7 @@ test "a seventh grip springs back, and six pegs leave room for two fingers" {
   }
 
   for pointer in 1..=3 { hand.press(pointer, :pinch, vec2(5, 104)) }
-  expect hand.grips.filter_map(grip => grip.holder) == [1, 2]
+  expect hand.grips.filter_map(grip => grip.pointer()) == [1, 2]
 
   // None of these would have left a peg anyway.
   for pointer in 1..=3 { expect not hand.lift(pointer, true) }
@@ -181,8 +181,8 @@ test "three fingers at once leave the pegs that the model does" (
 
     hand.make(move)
     model.make(move)
-    held = hand.grips.filter(grip => not grip.is_loose())
-    expect held.map(grip => (grip.center, grip.holder, grip.peg is not none))
+    held = hand.grips.filter(grip => grip.hold is not :loose)
+    expect held.map(grip => (grip.center, grip.pointer(), grip.peg() is not none))
       == model.touches.map(touch => (touch.spot.place(), touch.finger, touch.is_peg))
   }
 }

@@ -61,12 +61,12 @@ test "Medium moves the skin as Big does at half the scale, and Small at a third"
   at: (i8, i8),
 ) {
   (size, times) = each((GripSize.medium, F32(2)), (GripSize.small, F32(3)))
-  var big = Grip { tool, center: vec2(0, 0), holder: 1 }
+  var big = Grip { tool, center: vec2(0, 0), hold: :held(1) }
   var smaller = Grip { ..big, size }
 
   // That's far enough for a push to slip.
-  big.drag_to(vec2(36, -24))
-  smaller.drag_to(vec2(36, -24) / times)
+  big.pull_to(vec2(36, -24))
+  smaller.pull_to(vec2(36, -24) / times)
   place = vec2(F32(at.0), F32(at.1))
   expect (smaller.movement_at(place / times) * times - big.movement_at(place)).length() < 0.001
 }

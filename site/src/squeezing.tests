@@ -46,10 +46,10 @@ fn Touch.grip(self) -> Grip {
     size: @size,
     center,
     strength: @strength,
-    holder: if @is_held { 1 } else { none },
+    hold: if @is_held { :held(1) } else { :loose },
   }
 
-  grip.drag_to(center + vec2(F32(@dragged.0), F32(@dragged.1)))
+  grip.pull_to(center + vec2(F32(@dragged.0), F32(@dragged.1)))
   grip
 }
 
@@ -80,7 +80,7 @@ test "beyond its reach, a grip adds nothing to the load" (
 test "under each tool, the skin is wrinkled where it's squeezed past 4%, and nowhere else" {
   set_time_limit(120s)
   var fingertip = Fingertip { wetness: each(0, 300) }
-  grip = Grip { tool: each(Tool.all), center: vec2(80, 110), strength: 40, holder: 1 }
+  grip = Grip { tool: each(Tool.all), center: vec2(80, 110), strength: 40, hold: :held(1) }
   fingertip.hand.grips.push(grip)
 
   // A cell can be at the level of flat skin for a moment, on its way from furrow to ridge.

@@ -42,7 +42,7 @@ pub fn focus_skin() { Window.focus("skin") }
 
 pub view Stage() {
   var cursor = pad_center
-  live held = toy.finger.hand.grips.filter(grip => grip.holder is not none)
+  live held = toy.finger.hand.grips.filter(grip => grip.pointer() is not none)
 
   fn hear_key(event: KeyEvent) {
     if arrow(event.key) is some(way) {
@@ -78,9 +78,9 @@ pub view Stage() {
     >
       <circle class="cursor" cx={F64(@cursor.x)} cy={F64(@cursor.y)} r="5"/>
       for i, grip in @held key i { <GripMark grip={grip}/> }
-      for grip in toy.pegged key (grip.peg?.number else 0) {
-        peg = grip.peg else continue
-        <PegHead grip={grip} number={peg.number}/>
+      for grip in toy.pegged key (grip.peg() else 0) {
+        number = grip.peg() else continue
+        <PegHead grip={grip} number={number}/>
       }
       <LampHandle/>
     </svg>
