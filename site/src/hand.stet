@@ -101,19 +101,34 @@ pub fn Hand.drag(edit self, pointer: Int, to: Vec2) {
   }
 }
 
-// The player lets go on purpose. Returns true if that would have left a peg, but all are in use.
-pub fn Hand.lift(edit self, pointer: Int, is_pegging: Bool) -> Bool {
+// What came of lifting a pointer.
+pub type Lift = held_nothing | let_go | left_peg | no_spare_peg | moved_peg | took_peg_off
+
+// The player lets go on purpose.
+pub fn Hand.lift(edit self, pointer: Int, is_pegging: Bool) -> Lift {
   claim @differs_only_under(pointer, old self)
 
-  held = @grips.find_where(grip => grip.pointer() == pointer) else return false
+  index = @grips.find_where(grip => grip.pointer() == pointer) else return :held_nothing
   spare = @spare_peg()
-  edit grip = @grips[held]
-  is_tap = grip.hold is :head_pressed(_, press) and not press.is_dragged
-  wants_peg = is_pegging and grip.hold is :held(_) and has_pad(grip.center)
-  if is_tap { grip.hold = :loose }
-  if wants_peg and spare is some(number) { grip.hold = :pegged(number) }
-  @release(pointer)
-  wants_peg and spare is none
+  edit grip = @grips[index]
+  match copy grip.hold {
+    :head_pressed(number, press) => lift_from_head(edit grip, number, press)
+    else => lift_from_skin(edit grip, is_pegging, spare)
+  }
+}
+
+// A tap takes the peg off, and so does a drag that ends off the pad.
+fn lift_from_head(edit grip: Grip, number: PegNumber, press: HeadPress) -> Lift {
+  if press.is_dragged { grip.set_peg_down(number) } else { grip.hold = :loose }
+  if grip.hold is :loose { :took_peg_off } else { :moved_peg }
+}
+
+fn lift_from_skin(edit grip: Grip, is_pegging: Bool, spare: PegNumber?) -> Lift {
+  grip.hold = :loose
+  if not is_pegging or not has_pad(grip.center) { return :let_go }
+  number = spare else return :no_spare_peg
+  grip.hold = :pegged(number)
+  :left_peg
 }
 
 fn Hand.spare_peg(self) -> PegNumber? {

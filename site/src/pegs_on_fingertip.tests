@@ -3,14 +3,14 @@ import shading { Vec2, direction, vec2 }
 import ./fingertip { Fingertip }
 import ./grid { pad_center }
 import ./grip { GripSize, Tool }
-import ./hand { Hand }
+import ./hand { Hand, Lift }
 import ./test_helpers/measures { grain_near }
 
 // Grips a place, drags along a path that's measured from there, and lets go with Pegs on.
 fn Hand.peg(edit self, size: GripSize, tool: Tool, at: Vec2, path: [Vec2] = []) {
   @press(1, tool, at, size: size)
   for offset in path { @drag(1, at + offset) }
-  expect not @lift(1, true)
+  expect @lift(1, true) == :left_peg
 }
 
 fn Fingertip.has_small_spiral(self, center: Vec2, slant: F32) -> Bool {
@@ -56,14 +56,15 @@ test "a seventh grip springs back, and six pegs leave room for two fingers" {
   pegs = hand.pegged()
   for _ in 0..20 {
     hand.press(1, :squeeze, vec2(96, 190))
-    expect hand.lift(1, true)
+    expect hand.lift(1, true) == :no_spare_peg
   }
 
   for pointer in 1..=3 { hand.press(pointer, :pinch, vec2(5, 104)) }
   expect hand.grips.filter_map(grip => grip.pointer()) == [1, 2]
 
   // None of these would have left a peg anyway.
-  for pointer in 1..=3 { expect not hand.lift(pointer, true) }
+  for pointer in 1..=2 { expect hand.lift(pointer, true) == :let_go }
+  expect hand.lift(3, true) == :held_nothing
   expect pegs.size == 6 and hand.pegged() == pegs
 }
 
@@ -75,8 +76,9 @@ test "a head's press is a tap until it has gone four cells, and then a drag even
   hand.drag(2, grasped + vec2(distance, 0))
   expect hand.grips[0].center == (if distance < 4.0 { pad_center } else { vec2(100, 104) })
   hand.drag(2, grasped)
-  is_refused = hand.lift(2, each(true, false))
-  expect not is_refused and hand.pegged().size == Int(distance == 4.0)
+  lift = hand.lift(2, each(true, false))
+  expect lift == (if distance < 4.0 { Lift.took_peg_off } else { Lift.moved_peg })
+  expect hand.pegged().size == Int(distance == 4.0)
 }
 
 // A slow model of the pegs, from the rules in README.md. Its grips are all squeezes, which follow

@@ -72,8 +72,7 @@ pub fn drag(pointer: Int, to: Vec2) {
 }
 
 pub fn lift(pointer: Int) {
-  is_refused = @finger.hand.lift(pointer, @is_pegging)
-  if is_refused { notices.warn_of_no_peg() }
+  if @finger.hand.lift(pointer, @is_pegging) == :no_spare_peg { notices.warn_of_no_peg() }
   release(pointer)
 }
 
