@@ -17,7 +17,8 @@ const stage_width = width + 2 * margin
 const keyboard = -1
 const key_stride: F32 = 6
 
-fn place_of(event: PointerEvent) -> Vec2 {
+// Where a pointer is, in cells. The event has to be one that the stage itself is hearing.
+fn pointer_place(event: PointerEvent) -> Vec2 {
   vec2(F32(event.x), F32(event.y)) * F32(stage_width / event.width) - vec2(margin, 0)
 }
 
@@ -29,12 +30,20 @@ table arrow(key: Str) -> Vec2? {
   else         => none
 }
 
-// Only the heads and the lamp come between a pointer and the skin.
+// How far an arrow key moves whatever has the focus. It's kept from scrolling the page as well.
+fn take_arrow(event: KeyEvent) -> Vec2? {
+  way = try arrow(event.key)
+  event.prevent_default()
+  way * key_stride
+}
+
+// Only the heads and the lamp come between a pointer and the skin. A pointer on the lamp has
+// grabbed it by now, and so presses no head.
 fn land(event: PointerEvent) {
   if event.target_is_self {
-    toy.press(event.id, place_of(event))
+    toy.press(event.id, pointer_place(event))
   } else {
-    toy.press_head(event.id, place_of(event))
+    toy.press_head(event.id, pointer_place(event))
   }
 }
 
@@ -44,17 +53,14 @@ pub view Stage() {
   var cursor = pad_center
   live held = toy.finger.hand.grips.filter(grip => grip.pointer() is not none)
 
-  fn hear_key(event: KeyEvent) {
-    if arrow(event.key) is some(way) {
-      @cursor = (@cursor + way * key_stride).max(vec2(0, 0)).min(vec2(width, height))
+  fn steer_cursor(event: KeyEvent) {
+    if take_arrow(event) is some(stride) {
+      @cursor = (@cursor + stride).max(vec2(0, 0)).min(vec2(width, height))
       toy.drag(keyboard, @cursor)
     } else if event.key == " " {
+      event.prevent_default()
       if not event.repeat { toy.press(keyboard, @cursor) }
-    } else {
-      return
     }
-
-    event.prevent_default()
   }
 
   <div class="stage">
@@ -68,16 +74,19 @@ pub view Stage() {
       aria-label="The skin. Arrow keys move, and holding Space grips."
       tabindex="0"
       on.pointerdown={if event.button == 0 { land(event) }}
-      on.pointermove={toy.drag(event.id, place_of(event))}
+      on.pointermove={toy.drag(event.id, pointer_place(event))}
       on.pointerup={toy.lift(event.id)}
       on.pointercancel={toy.release(event.id)}
+      // A long touch is a grip, and mustn't open the browser's menu.
       on.contextmenu={event.prevent_default()}
-      on.keydown={if event.target_is_self { hear_key(event) }}
+      // The keys of a head or the lamp bubble up to here too.
+      on.keydown={if event.target_is_self { steer_cursor(event) }}
       on.keyup={if event.key == " " { toy.lift(keyboard) }}
       on.blur={toy.release(keyboard)}
     >
       <circle class="cursor" cx={F64(@cursor.x)} cy={F64(@cursor.y)} r="5"/>
       for i, grip in @held key i { <GripMark grip={grip}/> }
+      // A head keeps the focus by its number, which every one of these has.
       for grip in toy.pegged key (grip.peg() else 0) {
         number = grip.peg() else continue
         <PegHead grip={grip} number={number}/>
@@ -94,16 +103,13 @@ pub view Stage() {
 
 // The stage follows a pointer that presses a head, and gets the focus back when a head goes.
 view PegHead(grip: Grip, number: PegNumber) {
-  fn hear_key(event: KeyEvent) {
-    if arrow(event.key) is some(way) {
-      toy.move_peg(number, way * key_stride)
+  fn steer_peg(event: KeyEvent) {
+    if take_arrow(event) is some(stride) {
+      toy.move_peg(number, stride)
     } else if event.key == "Delete" or event.key == "Backspace" {
+      event.prevent_default()
       toy.take_peg_off(number)
-    } else {
-      return
     }
-
-    event.prevent_default()
   }
 
   <g
@@ -112,7 +118,7 @@ view PegHead(grip: Grip, number: PegNumber) {
     role="application"
     aria-label="Peg {number}: {grip.size.label} {label(grip.tool)}. Arrow keys move it, and Delete takes it off."
     tabindex="0"
-    on.keydown={hear_key(event)}
+    on.keydown={steer_peg(event)}
   >
     <circle class="reach" r="13.5"/>
     <circle class="head" r="5.5"/>
@@ -122,10 +128,8 @@ view PegHead(grip: Grip, number: PegNumber) {
 
 // The stage hears the lamp's drags as they bubble up, since it knows how large a cell is.
 view LampHandle() {
-  fn hear_key(event: KeyEvent) {
-    way = arrow(event.key) else return
-    event.prevent_default()
-    toy.move_lamp(toy.lamp.point() + way * (2.0 * key_stride))
+  fn steer_lamp(event: KeyEvent) {
+    if take_arrow(event) is some(stride) { toy.move_lamp(toy.lamp.point() + stride * 2.0) }
   }
 
   <g
@@ -135,8 +139,11 @@ view LampHandle() {
     aria-label="The lamp. Arrow keys move it."
     tabindex="0"
     on.pointerdown={if event.button == 0 { toy.grab_lamp(event.id) }}
+    // Stet has an element capture a pointer only if it has both handlers, so its guide asks for
+    // this empty one on each piece of an <svg>. It holds the pointer from the press until the stage
+    // takes over. In Chromium no drag breaks without it, as the stage has both handlers too.
     on.pointermove={}
-    on.keydown={hear_key(event)}
+    on.keydown={steer_lamp(event)}
   >
     <circle class="reach" r="13"/>
     <circle class="bulb" r="5.5"/>
